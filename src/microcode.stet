@@ -1,0 +1,68 @@
+// The wide microcode: one row for each cycle, with a bit for each signal. Signals, conditions and
+// rows are all known by their numbers, counted from 0.
+import bitset { BitSet }
+import ./rom { Rom, Width, width_for }
+
+// Which row comes after this one.
+pub type Successor =
+  | next                                   // the row below
+  | goto(Size)                             // that row
+  | dispatch                               // the row that the dispatch table gives for the opcode
+  | branch(condition: Size, target: Size)  // the target if the condition holds, or the row below
+
+pub data Row { signals: BitSet, successor: Successor }
+
+// The dispatch table has the first row of each opcode.
+pub data Microcode { signal_count: Size, rows: List<Row>, dispatch_table: List<Size> }
+
+// Both versions store a successor as two numbers, its step and its target, so none of the saving
+// comes from a wasteful wide version.
+pub fn Successor.step(self) -> Size {
+  claim Successor.of(result, @target()) == self
+
+  match self {
+    :next => 0
+    :goto(_) => 1
+    :dispatch => 2
+    :branch(condition, _) => 3 + condition
+  }
+}
+
+pub fn Successor.target(self) -> Size {
+  match self {
+    :next | :dispatch => 0
+    :goto(target) | :branch(_, target) => target
+  }
+}
+
+pub fn Successor.of(step: Size, target: Size) -> Successor {
+  match step {
+    0 => :next
+    1 => :goto(target)
+    2 => :dispatch
+    else => :branch(step - 3, target)
+  }
+}
+
+pub fn Microcode.steps(self) -> List<Size> { @rows.map(row => row.successor.step()) }
+
+pub fn Microcode.targets(self) -> List<Size> { @rows.map(row => row.successor.target()) }
+
+pub fn Microcode.row_width(self) -> Size { @signal_count + widest(@steps()) + widest(@targets()) }
+
+// Returns the size of the wide version.
+pub fn Microcode.bit_count(self) -> Size {
+  @rows.size * @row_width() + Rom.of(@dispatch_table).bit_count()
+}
+
+// Returns the number of rows that use each signal.
+pub fn Microcode.use_counts(self) -> List<Size> {
+  var counts = List<Size>.filled(@signal_count, 0)
+  for row in @rows {
+    for signal in row.signals.iter() { counts[signal] += 1 }
+  }
+
+  counts
+}
+
+fn widest(numbers: [Size]) -> Width { width_for(numbers.max() else 0) }
