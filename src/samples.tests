@@ -1,5 +1,6 @@
 // Microcode for the tests of several modules.
 import bitset { BitSet }
+import random
 import ./microcode { Microcode, Row }
 
 // Each word is a row, whose letters are the signals that it turns on: a is signal 0, b is signal 1
@@ -11,5 +12,20 @@ pub fn lettered(words: Str) -> Microcode {
   })
 
   signal_count = rows.filter_map(row => row.signals.last()).map(last => last + 1).max() else 0
+  Microcode { signal_count, rows, dispatch_table: [] }
+}
+
+// Each row uses each signal with the given chance.
+pub fn scattered(seed: Int, row_count: Size, signal_count: Size, chance: F64) -> Microcode {
+  var rng = random.new(seed)
+  rows = List.filled_by(row_count, _ => {
+    var signals = BitSet.new()
+    for signal in 0..signal_count {
+      if rng.chance(chance) { signals.add(signal) }
+    }
+
+    Row { signals, successor: :next }
+  })
+
   Microcode { signal_count, rows, dispatch_table: [] }
 }
