@@ -1,7 +1,7 @@
 // Microcode for the tests of several modules.
 import bitset { BitSet }
 import random
-import ./microcode { Microcode, Row }
+import ./microcode { Microcode, Row, Successor }
 
 // Each word is a row, whose letters are the signals that it turns on: a is signal 0, b is signal 1
 // and so on. A dash turns on none.
@@ -28,4 +28,20 @@ pub fn scattered(seed: Int, row_count: Size, signal_count: Size, chance: F64) ->
   })
 
   Microcode { signal_count, rows, dispatch_table: [] }
+}
+
+// Generated microcode draws its rows from a few words, so that they repeat.
+pub data Sketch { words: List<(u8, Successor)>, picks: List<u8>, dispatch_table: List<Size> }
+
+pub fn Sketch.microcode(self) -> Microcode {
+  words = @words.map(((mask, successor)) => Row {
+    signals: BitSet.of_words([u64(mask)]),
+    successor: match successor {
+      :branch(condition, target) => :branch(condition % 9, target)
+      else => successor
+    },
+  })
+
+  repeats = if words.is_empty() { [] } else { @picks.map(pick => words[pick % words.size]) }
+  Microcode { signal_count: 8, rows: words + repeats, dispatch_table: @dispatch_table }
 }
