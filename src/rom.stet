@@ -19,17 +19,6 @@ pub fn width_for(largest: Size) -> Width {
   u64(largest).bit_width()
 }
 
-// Returns slots of these widths, side by side from bit 0.
-pub fn side_by_side(widths: [Width]) -> List<Slot> {
-  var slots = List<Slot>(), offset = 0
-  for width in widths {
-    slots.push(Slot { offset, width })
-    offset += width
-  }
-
-  slots
-}
-
 // Returns a table whose bits are all zero.
 pub fn Rom.new(word_count: Size, word_width: Size) -> Rom {
   Rom { word_count, word_width, bytes: List.filled(word_count * word_width / 8 + 8, u8(0)) }

@@ -2,16 +2,64 @@ import ./samples { Sketch, lettered }
 
 fn words(table: Rom) -> List<Text> { List.filled_by(table.word_count, at => table.binary(at)) }
 
-test "a store, worked by hand" {
+test "a store with one level, worked by hand" {
   var wide = lettered("a b c -")
+  wide.rows[2].successor = :goto(1)
   wide.rows[3].successor = :goto(2)
   wide.dispatch_table = [0, 3]
   packed = pack(wide)
 
   // From the left, a word has two bits of target, one of step and two of code.
-  expect words(packed.first) == ["00001", "00010", "00011", "10100"]
+  expect words(packed.first) == ["00001", "00010", "01111", "10100"]
   expect words(packed.dispatch) == ["00", "11"]
   expect packed.bit_count() == 4 * 5 + 2 * 2
+}
+
+test "successors can be shared too" {
+  var wide = lettered("a b c -")
+  wide.rows[3].successor = :goto(2)
+  wide.dispatch_table = [0, 3]
+  packed = pack(wide)
+  expect words(packed.first) == ["001", "010", "011", "100"]
+  expect words(packed.second) == ["000", "101"]
+  expect packed.bit_count() == 4 * 3 + 2 * 3 + 2 * 2
+}
+
+test "a store with two levels, worked by hand" {
+  packed = pack(lettered("abc - abc abd abc - abd abc - -"))
+
+  // There are fields for a, for b, and for c or d, which is in the two highest bits.
+  expect words(packed.second) == ["0111", "0000", "1011"]
+  expect words(packed.first) == ["00", "01", "00", "10", "00", "01", "10", "00", "01", "01"]
+  expect packed.bit_count() == 10 * 2 + 3 * 4 and packed.one_level_bit_count() == 10 * 4
+}
+
+test "a second level that only breaks even isn't used" {
+  // Four rows of two bits take 8, and so do four pointers and two words.
+  expect not pack(lettered("ab - ab -")).has_second_level()
+  expect pack(lettered("ab - ab - -")).bit_count() == 5 + 2 * 2
+}
+
+test "a second level that saves nothing takes no bits" {
+  packed = pack(lettered("a b ab -"))
+  expect packed.second.bit_count() == 0 and packed.pointer.width == 0 and packed.bit_count() == 8
+}
+
+test "the size with one level is that of a real store" (sketch: Sketch) {
+  wide = sketch.microcode()
+  packed = pack(wide)
+  columns = columns_of(wide, packed.fields)
+  flat = Store.new(wide, packed.fields, columns, List.filled(columns.size, false))
+  expect flat.expands_to(wide) and flat.bit_count() == packed.one_level_bit_count()
+  expect packed.has_second_level() == (packed.bit_count() < flat.bit_count())
+}
+
+test "any choice of columns to move gives the same rows" (sketch: Sketch, choice: u16) {
+  wide = sketch.microcode()
+  fields = grouping.group_signals(wide)
+  columns = columns_of(wide, fields)
+  is_moved = List.filled_by(columns.size, index => (choice >> index) & 1 == 1)
+  expect Store.new(wide, fields, columns, is_moved).expands_to(wide)
 }
 
 test "every row expands to its signals and successor, in no more bits" (sketch: Sketch) {
