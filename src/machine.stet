@@ -1,0 +1,189 @@
+// Reads a machine's file, which has its datapath and its wide microcode. README.md has the format.
+import bitset { BitSet }
+import ./datapath { Datapath, all_ones, read_new_name }
+import ./microcode { Microcode, Row, Successor }
+import ./source { Line, Mistake }
+
+// The dispatch table has an entry for every value of the opcode.
+const max_opcode_width = 16
+
+pub data Machine {
+  datapath: Datapath,
+  microcode: Microcode,
+  conditions: List<Size>,   // The part that each condition tests.
+  opcode_part: Size?,       // The part that addresses the dispatch table.
+  opcodes: Map<Text, u64>,  // By the instruction's name.
+}
+
+pub fn parse(text: Str) -> Machine fails Mistake {
+  var reader = Reader {}, lines = source.lines(text)
+  for edit line in lines {
+    if not reader.datapath.declare(edit line) { reader.read_microcode(edit line) }
+  }
+
+  reader.finish()
+}
+
+// A label can be used above its row, so uses are looked up at the end.
+type LabelUse { name: Text, line: Size }
+type Label { address: Size, line: Size }
+type Arrow = next | dispatch | goto(LabelUse) | branch(condition: Size, target: LabelUse)
+type Draft { signals: BitSet, arrow: Arrow, line: Size }
+type Dispatch { part: Size, otherwise: LabelUse }
+
+type Reader {
+  datapath: Datapath = Datapath.new(),
+  drafts: List<Draft> = [],
+  labels: Map<Text, Label> = Map(),
+  conditions: List<Size> = [],
+  dispatch: Dispatch? = none,
+  instructions: Map<u64, Text> = Map(),  // By opcode.
+}
+
+fn Reader.read_microcode(edit self, edit line: Line) {
+  if line.eat("dispatch") { return @read_dispatch(edit line) }
+
+  if line.eat("instruction") {
+    @read_instruction(edit line)
+  } else if line.is_at_label() {
+    @add_label(read_new_name(edit line), line)
+    line.expect_token(":")
+  }
+
+  if line.is_at_end() { return }
+  signals = if line.is_at_number() { @read_bits(edit line) } else { @read_names(edit line) }
+  arrow: Arrow = if line.eat("->") { @read_arrow(edit line) } else { :next }
+  line.expect_end()
+  @datapath.check_destinations(signals, line)
+  @drafts.push(Draft { signals, arrow, line: line.number })
+}
+
+fn Reader.read_dispatch(edit self, edit line: Line) {
+  if @dispatch is not none { fail line.mistake("there's already a dispatch line") }
+  part = @datapath.read_part(edit line)
+  if @datapath.parts[part].width > max_opcode_width {
+    fail line.mistake("an opcode can be at most {max_opcode_width} bits wide")
+  }
+
+  line.expect_token("else")
+  @dispatch = Dispatch { part, otherwise: read_label_use(edit line) }
+  line.expect_end()
+}
+
+fn Reader.read_instruction(edit self, edit line: Line) {
+  dispatch = @dispatch else fail line.mistake("there's no dispatch line above")
+  name = read_new_name(edit line)
+  opcode = line.number_in(0, all_ones(@datapath.parts[dispatch.part].width), "an opcode")
+  if @instructions.get(opcode) is some(other) {
+    fail line.mistake("opcode {opcode} is already '{other}'")
+  }
+
+  line.expect_token(":")
+  @add_label(name, line)
+  @instructions[opcode] = name
+}
+
+fn Reader.add_label(edit self, name: Str, line: Line) {
+  if @labels.has(name) { fail line.mistake("'{name}' is already a label") }
+  @labels[name] = Label { address: @drafts.size, line: line.number }
+}
+
+fn Reader.read_names(self, edit line: Line) -> BitSet {
+  var signals = BitSet.new()
+  while not line.is_at_end() and line.peek() != "->" {
+    signals.add(@datapath.read_signal(edit line))
+  }
+
+  signals
+}
+
+// The leftmost bit is the first signal that was declared.
+fn Reader.read_bits(self, edit line: Line) -> BitSet {
+  var bits = ""
+  while line.is_at_number() { bits.add(line.word("bits").replace("_", "")) }
+
+  signal_count = @datapath.signals.size
+  if bits.size != signal_count or not bits.bytes.all(bit => bit is '0' | '1') {
+    fail line.mistake("expected a 0 or a 1 for each of the {signal_count} signals above")
+  }
+
+  var signals = BitSet.new()
+  for signal, bit in bits.bytes {
+    if bit == '1' { signals.add(signal) }
+  }
+
+  signals
+}
+
+fn Reader.read_arrow(edit self, edit line: Line) -> Arrow {
+  if line.eat("next") { return :next }
+  if line.eat("dispatch") {
+    if @dispatch is none { fail line.mistake("there's no dispatch line above") }
+    return :dispatch
+  }
+
+  target = read_label_use(edit line)
+  if not line.eat("if") { return :goto(target) }
+  part = @datapath.read_part(edit line)
+  if @conditions.find(part) is some(condition) { return :branch(condition, target) }
+  @conditions.push(part)
+  :branch(@conditions.size - 1, target)
+}
+
+fn read_label_use(edit line: Line) -> LabelUse {
+  LabelUse { name: line.name("a label"), line: line.number }
+}
+
+// After these checks, every successor is a row, so the machine can't run off the end of its store.
+fn Reader.finish(self) -> Machine {
+  last = @drafts.last() else fail Mistake { line: 1, message: "the file has no rows of microcode" }
+  if last.arrow is :next | :branch(_, _) {
+    fail Mistake { line: last.line, message: "the last row has no row below it to go on to" }
+  }
+
+  var opcodes = Map<Text, u64>()
+  for opcode, name in @instructions { opcodes[name] = opcode }
+  for name, label in @labels {
+    if label.address == @drafts.size {
+      fail Mistake { line: label.line, message: "no row follows the label '{name}'" }
+    }
+  }
+
+  rows = @drafts.map(draft => Row { signals: draft.signals, successor: @successor(draft.arrow) })
+  Machine {
+    datapath: @datapath,
+    microcode: Microcode {
+      signal_count: @datapath.signals.size,
+      rows,
+      dispatch_table: @dispatch_table(),
+    },
+    conditions: @conditions,
+    opcode_part: @dispatch?.part,
+    opcodes,
+  }
+}
+
+fn Reader.successor(self, arrow: Arrow) -> Successor {
+  match arrow {
+    :next => :next
+    :dispatch => :dispatch
+    :goto(target) => :goto(@address(target))
+    :branch(condition, target) => :branch(condition, @address(target))
+  }
+}
+
+fn Reader.dispatch_table(self) -> List<Size> {
+  dispatch = @dispatch else return []
+  var table = List.filled(1 << @datapath.parts[dispatch.part].width, @address(dispatch.otherwise))
+  for opcode, name in @instructions {
+    label = @labels.get(name) else panic("an instruction's name is a label")
+    table[Int(opcode)] = label.address
+  }
+
+  table
+}
+
+fn Reader.address(self, used: LabelUse) -> Size {
+  if @labels.get(used.name) is some(label) { return label.address }
+  fail Mistake { line: used.line, message: "no row has the label '{used.name}'" }
+}

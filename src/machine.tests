@@ -1,0 +1,77 @@
+const declarations = """
+  register ir 2
+  register zero 1
+  signal a: ir = 1
+  signal b: ir = 2
+  signal c
+  dispatch ir else top
+
+  """
+
+fn mistake_in(rows: Str) -> Text {
+  _ = parse(declarations + rows) catch e { return "{e.line}: {e.message}" }
+  "no mistake"
+}
+
+test "rows have signals, labels and each kind of successor" {
+  machine = parse(
+    declarations + """
+      top: c a -> dispatch
+      instruction one 1:
+      instruction three 3: -> last if zero
+        b
+        -> next
+        c -> one if ir
+        -> top if zero
+      last:
+        -> top
+      """
+  )
+
+  rows = machine.microcode.rows
+  expect rows.map(row => row.signals.list()) == [[0, 2], [], [1], [], [2], [], []]
+  expect rows.map(row => row.successor)
+    == [:dispatch, :branch(0, 6), :next, :next, :branch(1, 1), :branch(0, 0), :goto(0)]
+
+  expect machine.microcode.dispatch_table == [0, 1, 0, 1]
+  expect machine.conditions == [1, 0] and machine.opcode_part == 0
+  expect machine.opcodes == Map.of_pairs([("one", u64(1)), ("three", 3)])
+}
+
+test "a row can be written in bits" {
+  machine = parse(declarations + "top: {each("011", "0_11", "01 1")} -> top")
+  expect machine.microcode.rows[0].signals.list() == [1, 2]
+  expect mistake_in("top: {each("01", "0110", "012")} -> top")
+    == "7: expected a 0 or a 1 for each of the 3 signals above"
+}
+
+test "the machine can't run off the end of its rows" {
+  expect mistake_in(each("top: a", "top: -> top if zero"))
+    == "7: the last row has no row below it to go on to"
+
+  expect mistake_in("top: -> top\nend:") == "8: no row follows the label 'end'"
+  expect mistake_in("top: -> nowhere") == "7: no row has the label 'nowhere'"
+  expect mistake_in("start: -> start") == "6: no row has the label 'top'"
+  expect mistake_in("") == "1: the file has no rows of microcode"
+}
+
+test "a bad row is refused" {
+  expect mistake_in("top: d -> top") == "7: no signal above is named 'd'"
+  expect mistake_in("top: a b -> top") == "7: ir is set twice in one cycle, by a and b"
+  expect mistake_in("top: a\ntop: -> top") == "8: 'top' is already a label"
+}
+
+test "a bad dispatch is refused" {
+  expect mistake_in("instruction x 4:") == "7: expected an opcode from 0 to 3, but found '4'"
+  expect mistake_in("instruction x 1:\ninstruction y 1:") == "8: opcode 1 is already 'x'"
+  expect mistake_in("dispatch zero else top") == "7: there's already a dispatch line"
+  expect parse(each("-> dispatch", "instruction x 0:")) fails Mistake {
+    line: 1,
+    message: "there's no dispatch line above",
+  }
+
+  expect parse("register ir 17\ndispatch ir else top") fails Mistake {
+    line: 2,
+    message: "an opcode can be at most 16 bits wide",
+  }
+}
