@@ -75,3 +75,10 @@ test "a bad dispatch is refused" {
     message: "an opcode can be at most 16 bits wide",
   }
 }
+
+const campus8: [u8] = embed "../examples/campus8.machine"
+
+test "the example machine is valid" {
+  machine = parse(campus8.utf8_lossy())
+  expect machine.microcode.signal_count == 38 and machine.opcodes.size == 60
+}
