@@ -41,7 +41,9 @@ pub fn width_of(signal_count: Size, has_idle_code: Bool) -> Width {
 
 pub fn Field.width(self) -> Width { width_of(@signals.size, @has_idle_code) }
 
-pub fn Field.first_code(self) -> Size { Int(@has_idle_code) }
+fn Field.first_code(self) -> Size { Int(@has_idle_code) }
+
+pub fn Field.code_count(self) -> Size { @first_code() + @signals.size }
 
 pub fn Field.encode(self, on: BitSet) -> Size {
   // Decoding turns on no signal that was off, and loses none of the field's that was on.
