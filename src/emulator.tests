@@ -1,0 +1,93 @@
+import random
+
+const campus8: [u8] = embed "../examples/campus8.machine"
+
+// Runs both versions, which have to end in the same state.
+fn run_both(text: Str, program: [u64] = []) -> State {
+  loaded = machine.parse(text)
+  state = run(loaded, loaded.microcode, program, 100)
+  expect run(loaded, store.pack(loaded.microcode), program, 100) == state
+  state
+}
+
+fn value_of(expression: Str) -> u64 {
+  run_both("signal s: print {expression}, halt\ntop: s -> top").printed[0]
+}
+
+test "each operator" {
+  expect value_of("1 + 2 + 4") == 7 and value_of("9 - 2 - 3") == 4
+  expect value_of("0 - 1") == u64.max_value()
+  expect value_of("6 & 3") == 2 and value_of("6 | 3") == 7 and value_of("6 ^ 3") == 5
+  expect value_of("3 << 63") == 1 << 63 and value_of("6 >> 1") == 3
+  expect value_of("1 << 64") == 0 and value_of("1 >> 64") == 0
+  expect value_of("2 == 2") == 1 and value_of("2 != 2") == 0
+  expect value_of("2 < 2") == 0 and value_of("2 < 3") == 1
+}
+
+test "registers change together, at the end of the cycle" {
+  state = run_both("""
+    register a 4
+    register b 4
+    signal set: a = 0x13, b = 5
+    signal to_a: a = b
+    signal to_b: b = a, print a, halt
+    top: set
+      to_a to_b -> top
+    """)
+
+  expect state.values == [5, 3] and state.printed == [3] and state.cycles == 2 and state.has_halted
+}
+
+test "buses settle in order within a cycle, and are 0 when nothing drives them" {
+  state = run_both("""
+    bus low 4
+    wire twice 8 = low + low
+    bus high 8
+    signal show: print high
+    signal pass: high = twice + 1
+    signal drive: low = 0xff
+    signal stop: halt
+    top: show pass drive
+      show pass
+      show stop -> top
+    """)
+
+  expect state.printed == [31, 1, 0]
+}
+
+test "a branch and a store see a register's old value" {
+  state = run_both(
+    """
+      memory 4 4
+      register n 8
+      signal step: n = n + 5, memory[n] = memory[n] + 0x18
+      signal stop: halt
+      top: step -> end if n
+        -> top
+      end: stop -> end
+      """,
+    [1, 2],
+  )
+
+  expect state.memory == [9, 10, 0, 0] and state.values == [10] and state.cycles == 4
+}
+
+test "a machine that never halts is stopped" {
+  state = run_both("top: -> top")
+  expect state.cycles == 100 and not state.has_halted
+}
+
+test "random programs do the same on both versions of the example" {
+  loaded = machine.parse(campus8.utf8_lossy())
+  packed = store.pack(loaded.microcode)
+  var rng = random.new(1), rows_reached = Set<Size>()
+  for _ in 0..1000 {
+    program = List.filled_by(256, _ => u64(rng.below(4) * 64 + rng.below(60)))
+    max_cycles = rng.below(300)
+    state = run(loaded, packed, program, max_cycles)
+    expect state == run(loaded, loaded.microcode, program, max_cycles)
+    rows_reached.add(state.row)
+  }
+
+  expect rows_reached.size > 100
+}
