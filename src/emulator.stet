@@ -44,7 +44,7 @@ pub data State {
 }
 
 // Starts at the first row, with the program at address 0 and zeros everywhere else.
-pub fn run<C: Control>(machine: Machine, control: C, program: [u64], max_cycles: Size) -> State {
+pub fn run<C: Control>(machine: Machine, control: C, program: [u64], max_cycles: Int) -> State {
   memory_size = machine.datapath.memory?.size else 0
   var state = State {
     values: List.filled(machine.datapath.parts.size, u64(0)),

@@ -1,21 +1,29 @@
-// micropack MACHINE
+// micropack MACHINE [PROGRAM...]
 //
-// Packs a machine's microcode, and prints the layout and the bits saved.
+// Packs a machine's microcode, prints the layout and the bits saved, and runs each test program on
+// both versions.
 import cli
 import io
+import printf
 import system
 import ./machine
+import ./program
 import ./report
 import ./source { Mistake }
 import ./store
+import ./trial
 
-// Packs a machine's microcode into a smaller control store.
+type CycleLimit = Int where it > 0
+
+// Packs a machine's microcode into a smaller control store, and runs test programs on both.
 data Options {
   machine: cli.File,
-  tables: Bool,  // also print every word of the packed tables
+  programs: List<cli.File>,
+  tables: Bool,                         // also print every word of the packed tables
+  max_cycles: CycleLimit = 10_000_000,  // fail a program that hasn't halted after N cycles
 }
 
-Options is cli.Cli { machine as "MACHINE" }
+Options is cli.Cli { machine as "MACHINE", programs as "PROGRAM" }
 
 type Failure = bad_input(Text) | write_failed(Text)
 
@@ -32,11 +40,27 @@ fn print(text: Str) {
   }
 }
 
-fn run(options: Options) {
+// Returns true if every program passed.
+fn run(options: Options) -> Bool {
   loaded = load(options.machine, machine.parse)
+  programs = options.programs.map(file => load(file, text => program.assemble(text, loaded)))
+
   packed = store.pack(loaded.microcode)
   print("{report.layout(loaded, packed)}\n{report.sizes(loaded, packed)}")
   if options.tables { print("\n{report.contents(packed)}") }
+
+  var passed_count = 0
+  for index, assembled in programs {
+    outcome = trial.run(loaded, packed, assembled, options.max_cycles)
+    if outcome.verdict() is :passed { passed_count += 1 }
+    print("\n{outcome.report(printf.replace_control_chars(options.programs[index].text()))}")
+  }
+
+  if not programs.is_empty() {
+    print("\n{passed_count} of {programs.size.with_noun("program", "programs")} passed.\n")
+  }
+
+  passed_count == programs.size
 }
 
 fn report_error(exit_code: u8, message: Str) -> u8 {
@@ -45,12 +69,12 @@ fn report_error(exit_code: u8, message: Str) -> u8 {
 
 fn main() -> u8 {
   options = cli.read<Options>("micropack") catch e { return cli.report(e) }
-  run(options) catch failure {
+  all_passed = run(options) catch failure {
     return match failure {
       :bad_input(message) => report_error(2, message)
       :write_failed(message) => report_error(3, message)
     }
   }
 
-  0
+  if all_passed { 0 } else { 1 }
 }

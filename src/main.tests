@@ -39,7 +39,14 @@ const counter_report = """
   """
 
 fn with_tool(scene: fn()) {
-  files = [("counter", counter), ("broken", "signal a\n\nb -> x")]
+  files = [
+    ("counter", counter),
+    ("broken", "signal a\n\nb -> x"),
+    ("good", "inc out out end\nexpect 1 1"),
+    ("wrong", "out end\nexpect 1"),
+    ("endless", "inc out inc out"),
+    ("typo", "inc\nuot"),
+  ]
   scenarios.run(main, autostart: false, files: files.map(x => (x.0, x.1.bytes)), scene)
 }
 
@@ -53,6 +60,48 @@ test "prints the layout and the bits saved" with scenarios {
   })
 }
 
+test "runs a program on both versions" with scenarios {
+  results = """
+
+    good: passed
+      wide    halted after 8 cycles, and printed 1 1
+      packed  halted after 8 cycles, and printed 1 1
+
+    1 of 1 program passed.
+
+    """
+
+  with_tool(() => {
+    expect run_command("counter good") == CommandResult { stdout: counter_report + results }
+    expect run_command("counter good --max-cycles 8").exit_code == 0
+    expect run_command("counter good --max-cycles 7").exit_code == 1
+  })
+}
+
+test "a program that fails ends it with 1, after the others have run" with scenarios {
+  printed = "1 2 3 4 5 6 7 8 9 10 11 12 13 14 15 0 1 2 3 4 and 5 more"
+  results = """
+
+    wrong: FAILED, as it didn't print what it expects
+      wide    halted after 4 cycles, and printed 0
+      packed  halted after 4 cycles, and printed 0
+      expected 1
+
+    endless: FAILED, as it didn't halt (see --max-cycles)
+      wide    still running after 100 cycles, and printed {printed}
+      packed  still running after 100 cycles, and printed {printed}
+
+    0 of 2 programs passed.
+
+    """
+
+  with_tool(() => {
+    expect run_command("counter wrong endless --max-cycles 100")
+      == CommandResult { exit_code: 1, stdout: counter_report + results }
+    expect run_command("counter wrong good").exit_code == 1
+  })
+}
+
 test "a bad file ends it with 2, and says where the mistake is" with scenarios {
   with_tool(() => {
     expect run_command("broken") == CommandResult {
@@ -60,6 +109,12 @@ test "a bad file ends it with 2, and says where the mistake is" with scenarios {
       stderr: "micropack: broken:3: no signal above is named 'b'\n",
     }
 
+    expect run_command("counter good typo") == CommandResult {
+      exit_code: 2,
+      stderr: "micropack: typo:2: 'uot' isn't an instruction or a label\n",
+    }
+
+    expect run_command("counter --max-cycles 0").exit_code == 2
     expect run_command("x")
       == CommandResult { exit_code: 2, stderr: "micropack: x: no such file or folder\n" }
     expect run_command("--help").stdout.contains("usage")
