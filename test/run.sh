@@ -20,8 +20,13 @@ expect_text() {
 
 examples=$(dirname "$0")/../examples
 
-expect_exit 0 "$PROGRAM" "$examples/campus8.machine"
-expect_text out 'Second table'
+expect_exit 0 "$PROGRAM" "$examples/campus8.machine" "$examples"/*.program
+expect_text out 'Saved 4,683 of 7,225 bits'
+expect_text out '3 of 3 programs passed.'
+
+printf 'top: jmp top\n' > endless
+expect_exit 1 "$PROGRAM" "$examples/campus8.machine" endless
+expect_text out 'still running after 10,000,000 cycles'
 
 expect_exit 2 "$PROGRAM" missing
 expect_text err 'no such file or folder'
