@@ -9,10 +9,10 @@ import random
 import ./fields { Field, are_exclusive, width_of }
 import ./microcode { Microcode }
 
-// The number of searches is fixed, and so are their seeds, so every computer finds the same fields.
+// The number of searches is fixed, and so are their seeds, so each run finds the same fields.
 const search_count = 4
 const moves_per_signal = 2000
-const max_moves = 1_000_000
+const max_group_visits = 100_000_000  // A move may look at every group.
 const max_evictions = 3
 const first_temperature = 0.1
 
@@ -60,7 +60,8 @@ fn anneal(graph: Graph, seed: Int) -> Plan {
   }
 
   var best = search.plan
-  move_count = min(moves_per_signal * graph.signals.size, max_moves)
+  affordable_moves = max_group_visits / max(search.groups.size, 1)
+  move_count = min(moves_per_signal * graph.signals.size, affordable_moves)
   for move in 0..move_count {
     signal = graph.signals[rng.below(graph.signals.size)]
     temperature = first_temperature * F64(move_count - move) / F64(move_count)

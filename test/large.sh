@@ -1,0 +1,32 @@
+#!/bin/sh
+# Packs and runs machines that are far larger than any homemade one. The search has to stay quick.
+set -eu
+
+# Writes a machine whose rows are drawn from a number of words. Each word has one signal from about
+# a third of the fields. The memory and the opcode are as large as the format allows.
+machine() {
+  awk -v rows="$1" -v fields="$2" -v per_field="$3" -v words="$4" '
+    function below(n) { seed = (seed * 16807) % 2147483647; return seed % n }
+    BEGIN {
+      seed = 1
+      print "memory 16777216 64\nregister op 16\ndispatch op else last\nsignal stop: halt"
+      for (s = 0; s < fields * per_field; s++) print "signal s" s
+      for (w = 0; w < words; w++)
+        for (f = 0; f < fields; f++)
+          if (below(3) == 0) word[w] = word[w] " s" (f * per_field + below(per_field))
+      for (r = 0; r < rows - 2; r++)
+        print "r" r ":" word[below(words)] " -> " (r % 5 ? "next" : "r" below(rows - 2) " if op")
+      print "-> dispatch\nlast: stop -> last"
+    }'
+}
+
+check() {
+  machine "$@" > machine
+  echo expect > program
+  timeout 50 "$PROGRAM" machine program > out
+  grep -q "^two levels  $1 x " out
+  grep -q '^1 of 1 program passed' out
+}
+
+check 65536 64 15 8000  # many rows
+check 512 2048 1 200    # many signals, which all clash
