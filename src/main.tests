@@ -128,3 +128,45 @@ test "a reader that goes away ends the tool with 141" with scenarios {
     expect process.wait_for_exit(1m) == 141
   })
 }
+
+const every_feature = """
+  memory 8 4
+  register pc 3
+  register n 4
+  bus opcode 2
+  wire low 1 = n < 3
+  signal fetch : opcode = memory [ pc ] , pc = pc + 1
+  signal up : n = n + 1 , memory [ n ] = n << 1
+  signal show : print n , halt
+  dispatch opcode else top
+  top : fetch -> dispatch
+  instruction inc 1 : up -> top if low
+  001 -> top
+  ===
+  again : inc inc again 0x1
+  expect 4
+  """
+
+// Each change puts one of the text's words, or nothing, in place of another. The result has to be
+// refused, or else do the same on both versions.
+test "damaged files never crash it" (changes: [(u8, u8?); 2]) {
+  var words = every_feature.replace("\n", " \n ").split(' ').map(word => Text(word))
+  for (at, from) in changes {
+    words[at % words.size] = if from is some(index) { words[index % words.size] } else { "" }
+  }
+
+  (machine_text, program_text) = words.join(" ").cut_text("===")
+  loaded = machine.parse(machine_text) catch Mistake(_) { return }
+  packed = store.pack(loaded.microcode)
+  expect report.sizes(loaded, packed).contains("Saved") and report.layout(loaded, packed) != ""
+
+  assembled = program.assemble(program_text else "", loaded) catch Mistake(_) { return }
+  expect trial.run(loaded, packed, assembled, 100).verdict() != :differs
+}
+
+test "the files that get damaged start out sound" {
+  (machine_text, program_text) = every_feature.cut_text("===")
+  loaded = machine.parse(machine_text)
+  assembled = program.assemble(program_text else "", loaded)
+  expect trial.run(loaded, store.pack(loaded.microcode), assembled, 100).verdict() == :passed
+}
