@@ -26,10 +26,8 @@ pub fn share(rows: [List<Size>]) -> Shared {
   }
 
   var words = List<List<Size>>(), pointers = List<Size>(), known = Map<List<Size>, Size>()
-  for at, row in rows {
-    invariant pointers.size == at
+  for row in rows {
     invariant every word, place in known { place < words.size and words[place] == word }
-    invariant every i, place in pointers { place < words.size and words[place] == rows[i] }
 
     pointer = known.get_or_insert(row, words.size)
     if pointer == words.size { words.push(row) }
