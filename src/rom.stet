@@ -1,4 +1,5 @@
 // A table of words of any width, stored end to end with no padding, lowest bit first.
+import cursor/low_bits { bit_at, number_at }
 
 // A number of up to 57 bits fits in one 64-bit load, wherever in a byte it starts.
 pub type Width = Int where 0 <= it <= 57
@@ -8,8 +9,30 @@ pub data Slot { offset: Size, width: Width }
 
 pub fn Slot.end(self) -> Size { @offset + @width }
 
+// The two slots have no bit in common.
+pub spec fn Slot.is_apart_from(self, other: Slot) -> Bool {
+  @offset + @width <= other.offset or other.offset + other.width <= @offset
+}
+
 // There are eight spare bytes at the end, so that the last word can be loaded like any other.
 pub type Rom { pub readonly word_count: Size, pub readonly word_width: Size, bytes: List<u8> }
+  claim @word_count * @word_width <= 1 << 56
+  claim @bytes.size == @word_count * @word_width / 8 + 8
+
+pub spec fn Rom.has_room_for(self, slot: Slot) -> Bool { slot.offset + slot.width <= @word_width }
+
+// The number in a slot of a word, worked out a bit at a time.
+pub spec fn Rom.number(self, address: Int, slot: Slot) -> Int {
+  opaque
+  number_at(@bytes, address * @word_width + slot.offset, slot.width)
+}
+
+// Each word is one of these numbers, in order.
+pub spec fn Rom.lists(self, numbers: [Size]) -> Bool {
+  @word_count == numbers.size and @word_width <= 57 and every address, number in numbers {
+    @number(address, Slot { offset: 0, width: @word_width }) == number
+  }
+}
 
 // Returns the fewest bits that can hold each number from 0 to `largest`.
 pub fn width_for(largest: Size) -> Width {
@@ -26,9 +49,12 @@ pub fn Rom.new(word_count: Size, word_width: Size) -> Rom {
 
 // Returns a table with one word for each number, which is as wide as the largest needs.
 pub fn Rom.of(numbers: [Size]) -> Rom {
+  claim never panics
+  claim result.lists(numbers)
+
   width = width_for(numbers.max() else 0)
   var table = Rom.new(numbers.size, width)
-  for address, number in numbers { table.put(address, Slot { offset: 0, width }, number) }
+  table.put_column(Slot { offset: 0, width }, numbers)
   table
 }
 
@@ -43,8 +69,16 @@ inline fn Rom.position(self, address: Size, slot: Slot) -> Size {
 }
 
 pub inline fn Rom.get(self, address: Size, slot: Slot) -> Size {
+  require address < @word_count, slot.end() <= @word_width
+  claim result == @number(address, slot)
+
   at = @position(address, slot)
-  Int((@bytes.load_le64(at / 8) >> (at % 8)) & low_bits(slot.width))
+  proof {
+    low_bits.shifted_load_matches(@bytes, at)
+    low_bits.field_is_number(@bytes.load_le64(at / 8) >> (at % 8), @bytes, at, 0, slot.width)
+  }
+
+  Int((@bytes.load_le64(at / 8) >> (at % 8)) & mask(slot.width))
 }
 
 // Returns a whole word, which has to be narrow enough to be one number.
@@ -53,12 +87,44 @@ pub fn Rom.word(self, address: Size) -> Size {
 }
 
 pub fn Rom.put(edit self, address: Size, slot: Slot, value: Size) {
-  require value < 1 << slot.width
-  tested claim @get(address, slot) == value
+  require address < @word_count, slot.end() <= @word_width, value < 1 << slot.width
+  claim @number(address, slot) == value
 
-  at = @position(address, slot)
-  others = @bytes.load_le64(at / 8) & ~(low_bits(slot.width) << (at % 8))
-  @bytes.store_le64(at / 8, others | (u64(value) << (at % 8)))
+  // No other slot changes, in this word or in any other.
+  claim every other: Size {
+    every place: Slot {
+      if @has_room_for(place) and (other != address or place.is_apart_from(slot)) {
+        @number(other, place) == (old self).number(other, place)
+      }
+    }
+  } by {
+    prove if other < address { (other + 1) * @word_width <= address * @word_width }
+    prove if other > address { (address + 1) * @word_width <= other * @word_width }
+    spec start = other * @word_width + place.offset
+    if @has_room_for(place) and (other != address or place.is_apart_from(slot)) {
+      low_bits.same_bits_give_same_number(@bytes, start, old @bytes, start, place.width)
+    }
+  }
+
+  write_bits(edit @bytes, @position(address, slot), slot.width, value)
+}
+
+// Puts one value in the same slot of each word.
+pub fn Rom.put_column(edit self, slot: Slot, values: [Size]) {
+  require values.size == @word_count, slot.end() <= @word_width
+  proved require every value in values { value < 1 << slot.width }
+  claim never panics
+  claim @word_count == old @word_count and @word_width == old @word_width
+  claim every address, value in values { @number(address, slot) == value }
+  claim every address: Size {
+    every place: Slot {
+      if @has_room_for(place) and place.is_apart_from(slot) {
+        @number(address, place) == (old self).number(address, place)
+      }
+    }
+  }
+
+  for address, value in values { @put(address, slot, value) }
 }
 
 // Returns a word in binary, highest bit first.
@@ -68,4 +134,33 @@ pub fn Rom.binary(self, address: Size) -> Text {
   digits
 }
 
-inline fn low_bits(width: Width) -> u64 { (u64(1) << width) - 1 }
+inline fn write_bits(edit bytes: [u8], at: Size, width: Width, value: Size) {
+  require at / 8 + 8 <= bytes.size, value < 1 << width
+  claim number_at(bytes, at, width) == value
+  claim every bit in 0..8 * bytes.size {
+    at <= bit < at + width or bit_at(bytes, bit) == bit_at(old bytes, bit)
+  }
+
+  word = with_field(bytes.load_le64(at / 8), at % 8, width, u64(value))
+  proof low_bits.load_matches(bytes, at / 8)
+  bytes.store_le64(at / 8, word)
+  proof low_bits.stored_word_matches(word, bytes, at / 8)
+  proof low_bits.field_is_number(word, bytes, 8 * (at / 8), at % 8, width)
+  prove every i in 0..64 {
+    at % 8 <= i < at % 8 + width
+      or bit_at(bytes, 8 * (at / 8) + i) == bit_at(old bytes, 8 * (at / 8) + i)
+  }
+}
+
+// Returns the word with `value` in place of `width` of its bits, from bit `start` on.
+inline fn with_field(word: u64, start: Size, width: Width, value: u64) -> u64 {
+  require start < 8, value <= mask(width)
+  claim (result >> start) & mask(width) == value by bits
+  claim every i in 0..64 {
+    start <= i < start + width or has_bit(result, i) == has_bit(word, i)
+  } by bits
+
+  (word & ~(mask(width) <<% start)) | (value <<% start)
+}
+
+inline fn mask(width: Width) -> u64 { (u64(1) << width) - 1 }
