@@ -1,7 +1,7 @@
 // The wide microcode: one row for each cycle, with a bit for each signal. Signals, conditions and
 // rows are all known by their numbers, counted from 0.
 import bitset { BitSet }
-import ./rom { Rom, Width, width_for }
+import ./rom { Rom, most_digits, widest }
 
 // Which row comes after this one.
 pub type Successor =
@@ -44,14 +44,53 @@ pub fn Successor.of(step: Size, target: Size) -> Successor {
   }
 }
 
-pub fn Microcode.steps(self) -> List<Size> { @rows.map(row => row.successor.step()) }
+pub fn Microcode.steps(self) -> List<Size> {
+  claim result == @rows.map(row => step_number(row.successor))
 
-pub fn Microcode.targets(self) -> List<Size> { @rows.map(row => row.successor.target()) }
+  @rows.map(row => row.successor.step())
+}
 
-pub fn Microcode.row_width(self) -> Size { @signal_count + widest(@steps()) + widest(@targets()) }
+pub fn Microcode.targets(self) -> List<Size> {
+  claim result == @rows.map(row => target_number(row.successor))
+
+  @rows.map(row => row.successor.target())
+}
+
+pub spec fn step_number(successor: Successor) -> Int {
+  match successor {
+    :next => 0
+    :goto(_) => 1
+    :dispatch => 2
+    :branch(condition, _) => 3 + condition
+  }
+}
+
+pub spec fn target_number(successor: Successor) -> Int {
+  if successor is :goto(target) | :branch(_, target) { target } else { 0 }
+}
+
+// The bits that a row needs for the largest step and the largest target.
+pub spec fn Microcode.successor_width(self) -> Int {
+  most_digits(@rows.map(row => step_number(row.successor)))
+    + most_digits(@rows.map(row => target_number(row.successor)))
+}
+
+// The size of a store with one level, if a row's signals take this many bits.
+pub spec fn Microcode.size_with(self, signal_width: Int) -> Int {
+  @rows.size * (signal_width + @successor_width())
+    + @dispatch_table.size * most_digits(@dispatch_table)
+}
+
+pub fn Microcode.row_width(self) -> Size {
+  claim result == @signal_count + @successor_width()
+
+  @signal_count + widest(@steps()) + widest(@targets())
+}
 
 // Returns the size of the wide version.
 pub fn Microcode.bit_count(self) -> Size {
+  claim result == @size_with(@signal_count)
+
   @rows.size * @row_width() + Rom.of(@dispatch_table).bit_count()
 }
 
@@ -64,5 +103,3 @@ pub fn Microcode.use_counts(self) -> List<Size> {
 
   counts
 }
-
-fn widest(numbers: [Size]) -> Width { width_for(numbers.max() else 0) }

@@ -34,12 +34,49 @@ pub spec fn Rom.lists(self, numbers: [Size]) -> Bool {
   }
 }
 
+// How many digits a number has in binary, where 0 has none. Claims count sizes with this, and
+// never with the code below.
+pub spec fn digit_count(number: Int) -> Int {
+  decreases number
+  claim 0 <= result <= max(number, 0)
+
+  if number <= 0 { 0 } else { 1 + digit_count(number / 2) }
+}
+
+// How many digits the largest of these numbers has.
+pub spec fn most_digits(numbers: [Int]) -> Int { digit_count(largest_of(numbers)) }
+
+spec fn largest_of(numbers: [Int]) -> Int {
+  claim result >= 0 and every number in numbers { number <= result }
+  claim result == 0 or any number in numbers { number == result }
+
+  last = numbers.last() else return 0
+  max(largest_of(numbers[..numbers.size - 1]), last)
+}
+
 // Returns the fewest bits that can hold each number from 0 to `largest`.
 pub fn width_for(largest: Size) -> Width {
   claim largest < 1 << result
   claim result == 0 or largest >= 1 << (result - 1)
+  claim result == digit_count(largest) by { digits_between(largest, result) }
 
   u64(largest).bit_width()
+}
+
+// Returns the fewest bits that can hold each of these numbers.
+pub fn widest(numbers: [Size]) -> Width {
+  claim every number in numbers { number < 1 << result }
+  claim result == most_digits(numbers)
+
+  width_for(numbers.max() else 0)
+}
+
+proof fn digits_between(number: Int, width: Int) {
+  require 0 <= width <= 57, 0 <= number < 1 << width, width == 0 or number >= 1 << (width - 1)
+  decreases width
+  claim digit_count(number) == width
+
+  if width > 0 { digits_between(number / 2, width - 1) }
 }
 
 // Returns a table whose bits are all zero.
@@ -50,9 +87,9 @@ pub fn Rom.new(word_count: Size, word_width: Size) -> Rom {
 // Returns a table with one word for each number, which is as wide as the largest needs.
 pub fn Rom.of(numbers: [Size]) -> Rom {
   claim never panics
-  claim result.lists(numbers)
+  claim result.lists(numbers) and result.word_width == most_digits(numbers)
 
-  width = width_for(numbers.max() else 0)
+  width = widest(numbers)
   var table = Rom.new(numbers.size, width)
   table.put_column(Slot { offset: 0, width }, numbers)
   table

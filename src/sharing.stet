@@ -4,7 +4,7 @@
 // row then needs a pointer, and each column that moves can make more of the words distinct.
 import parallel
 import random
-import ./rom { Width, width_for }
+import ./rom { Width, widest, width_for }
 
 const climb_count = 48
 
@@ -12,7 +12,7 @@ const climb_count = 48
 pub data Column { values: List<Size>, width: Width }
 
 pub fn Column.of(take values: List<Size>) -> Column {
-  width = width_for(values.max() else 0)
+  width = widest(values)
   Column { values, width }
 }
 

@@ -7,7 +7,7 @@ import bitset { BitSet }
 import ./fields { Field, are_exclusive }
 import ./grouping
 import ./microcode { Microcode, Row, Successor }
-import ./rom { Rom, Slot, width_for }
+import ./rom { Rom, Slot, widest }
 import ./sharing { Column }
 
 pub type Level = first | second
@@ -73,7 +73,7 @@ fn Store.new(
     for at, value in word { second.put(address, places[moved[at]].slot, value) }
   }
 
-  pointer_width = width_for(shared.pointers.max() else 0)
+  pointer_width = widest(shared.pointers)
   pointer = Slot { offset: level_width(places, :first), width: pointer_width }
   var first = Rom.new(wide.rows.size, pointer.end())
   for address, value in shared.pointers { first.put(address, pointer, value) }
