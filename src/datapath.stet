@@ -48,6 +48,8 @@ pub type Datapath {
   part_numbers: Map<Text, Size> = Map(),
   signal_numbers: Map<Text, Size> = Map(),
 }
+  claim every _, number in @part_numbers { number < @parts.size }
+  claim every _, number in @signal_numbers { number < @signals.size }
 
 pub fn Datapath.new() -> Datapath { Datapath {} }
 
@@ -66,6 +68,8 @@ pub fn read_new_name(edit line: Line) -> Text {
 
 // Reads a line that declares some of the datapath. Returns false if it's another kind of line.
 pub fn Datapath.declare(edit self, edit line: Line) -> Bool {
+  claim (old @parts).is_prefix_of(@parts) and (old @signals).is_prefix_of(@signals)
+
   if line.eat("register") {
     @add_part(@read_new_part(edit line, :register))
   } else if line.eat("bus") {
@@ -193,11 +197,15 @@ fn Datapath.read_address(self, edit line: Line) -> Size {
 }
 
 pub fn Datapath.read_part(self, edit line: Line) -> Size {
+  claim if succeeds { result < @parts.size }
+
   name = line.name("a register, a bus or a wire")
   @part_numbers.get(name) else fail line.mistake("no register, bus or wire above is named '{name}'")
 }
 
 pub fn Datapath.read_signal(self, edit line: Line) -> Size {
+  claim if succeeds { result < @signals.size }
+
   name = line.name("a signal")
   @signal_numbers.get(name) else fail line.mistake("no signal above is named '{name}'")
 }

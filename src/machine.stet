@@ -1,19 +1,41 @@
 // Reads a machine's file, which has its datapath and its wide microcode. README.md has the format.
 import bitset { BitSet }
 import ./datapath { Datapath, all_ones, read_new_name }
-import ./microcode { Microcode, Row, Successor }
+import ./microcode { Microcode, Row, Successor, are_below }
 import ./source { Line, Mistake }
 
 // The dispatch table has an entry for every value of the opcode.
 const max_opcode_width = 16
 
-pub data Machine {
-  datapath: Datapath,
-  microcode: Microcode,
-  conditions: List<Size>,   // The part that each condition tests.
-  opcode_part: Size?,       // The part that addresses the dispatch table.
-  opcodes: Map<Text, u64>,  // By the instruction's name.
+pub type Machine {
+  pub readonly datapath: Datapath,
+  pub readonly microcode: Microcode,
+  pub readonly conditions: List<Size>,   // The part that each condition tests.
+  pub readonly opcode_part: Size?,       // The part that addresses the dispatch table.
+  pub readonly opcodes: Map<Text, u64>,  // By the instruction's name.
 }
+  claim @microcode.is_valid() and @microcode.signal_count == @datapath.signals.size
+  claim every part in @conditions { part < @datapath.parts.size }
+
+  // It starts at a row, and can't run off the end of its store.
+  claim @microcode.rows.size > 0
+  claim every address, row in @microcode.rows {
+    row_count = @microcode.rows.size
+    match row.successor {
+      :next => address + 1 < row_count
+      :goto(target) => target < row_count
+      :dispatch => @opcode_part is not none
+      :branch(condition, target) =>
+        condition < @conditions.size and target < row_count and address + 1 < row_count
+    }
+  }
+
+  // Every value of the opcode leads to a row.
+  claim every address in @microcode.dispatch_table { address < @microcode.rows.size }
+  claim if @opcode_part is some(part) {
+    part < @datapath.parts.size
+      and @microcode.dispatch_table.size == 1 << @datapath.parts[part].width
+  }
 
 pub fn parse(text: Str) -> Machine fails Mistake {
   var reader = Reader {}, lines = source.lines(text)
@@ -38,6 +60,22 @@ type Reader {
   conditions: List<Size> = [],
   dispatch: Dispatch? = none,
   instructions: Map<u64, Text> = Map(),  // By opcode.
+}
+  claim every draft in @drafts { are_below(draft.signals, @datapath.signals.size) }
+  claim every draft in @drafts {
+    can_follow(draft.arrow, @conditions.size, @dispatch is not none)
+  }
+  claim every _, label in @labels { label.address <= @drafts.size }
+  claim every part in @conditions { part < @datapath.parts.size }
+  claim if @dispatch is some(dispatch) { dispatch.part < @datapath.parts.size }
+
+// What an arrow depends on has been read.
+spec fn can_follow(arrow: Arrow, condition_count: Int, has_dispatch: Bool) -> Bool {
+  match arrow {
+    :next | :goto(_) => true
+    :dispatch => has_dispatch
+    :branch(condition, _) => condition < condition_count
+  }
 }
 
 fn Reader.read_microcode(edit self, edit line: Line) {
@@ -89,6 +127,8 @@ fn Reader.add_label(edit self, name: Str, line: Line) {
 }
 
 fn Reader.read_names(self, edit line: Line) -> BitSet {
+  claim if succeeds { are_below(result, @datapath.signals.size) }
+
   var signals = BitSet.new()
   while not line.is_at_end() and line.peek() != "->" {
     signals.add(@datapath.read_signal(edit line))
@@ -99,6 +139,8 @@ fn Reader.read_names(self, edit line: Line) -> BitSet {
 
 // The leftmost bit is the first signal that was declared.
 fn Reader.read_bits(self, edit line: Line) -> BitSet {
+  claim if succeeds { are_below(result, @datapath.signals.size) }
+
   var bits = ""
   while line.is_at_number() { bits.add(line.word("bits").replace("_", "")) }
 
@@ -116,6 +158,8 @@ fn Reader.read_bits(self, edit line: Line) -> BitSet {
 }
 
 fn Reader.read_arrow(edit self, edit line: Line) -> Arrow {
+  claim if succeeds { can_follow(result, @conditions.size, @dispatch is not none) }
+
   if line.eat("next") { return :next }
   if line.eat("dispatch") {
     if @dispatch is none { fail line.mistake("there's no dispatch line above") }
@@ -134,7 +178,6 @@ fn read_label_use(edit line: Line) -> LabelUse {
   LabelUse { name: line.name("a label"), line: line.number }
 }
 
-// After these checks, every successor is a row, so the machine can't run off the end of its store.
 fn Reader.finish(self) -> Machine {
   last = @drafts.last() else fail Mistake { line: 1, message: "the file has no rows of microcode" }
   if last.arrow is :next | :branch(_, _) {
@@ -149,7 +192,16 @@ fn Reader.finish(self) -> Machine {
     }
   }
 
-  rows = @drafts.map(draft => Row { signals: draft.signals, successor: @successor(draft.arrow) })
+  var rows = List<Row>()
+  for at, draft in @drafts {
+    invariant rows.size == at
+    invariant every i, row in rows {
+      row.signals == @drafts[i].signals and @leads_to(@drafts[i].arrow, row.successor)
+    }
+
+    rows.push(Row { signals: draft.signals, successor: @successor(draft.arrow) })
+  }
+
   Machine {
     datapath: @datapath,
     microcode: Microcode {
@@ -163,7 +215,20 @@ fn Reader.finish(self) -> Machine {
   }
 }
 
+// The successor is the arrow, with its label's row in place of the label.
+spec fn Reader.leads_to(self, arrow: Arrow, successor: Successor) -> Bool {
+  match (arrow, successor) {
+    (:next, :next) | (:dispatch, :dispatch) => true
+    (:goto(used), :goto(target)) => @labels.get(used.name)?.address == target
+    (:branch(wanted, used), :branch(condition, target)) =>
+      condition == wanted and @labels.get(used.name)?.address == target
+    else => false
+  }
+}
+
 fn Reader.successor(self, arrow: Arrow) -> Successor {
+  claim if succeeds { @leads_to(arrow, result) }
+
   match arrow {
     :next => :next
     :dispatch => :dispatch
@@ -173,6 +238,15 @@ fn Reader.successor(self, arrow: Arrow) -> Successor {
 }
 
 fn Reader.dispatch_table(self) -> List<Size> {
+  proved require every _, label in @labels { label.address < @drafts.size }
+  claim if succeeds {
+    every address in result { address < @drafts.size }
+  }
+
+  claim if succeeds and @dispatch is some(dispatch) {
+    result.size == 1 << @datapath.parts[dispatch.part].width
+  }
+
   dispatch = @dispatch else return []
   var table = List.filled(1 << @datapath.parts[dispatch.part].width, @address(dispatch.otherwise))
   for opcode, name in @instructions {

@@ -15,6 +15,18 @@ pub data Row { signals: BitSet, successor: Successor }
 // The dispatch table has the first row of each opcode.
 pub data Microcode { signal_count: Size, rows: List<Row>, dispatch_table: List<Size> }
 
+// No number in the set is negative, or as large as `limit`.
+pub spec fn are_below(numbers: BitSet, limit: Int) -> Bool {
+  every number: Int { not numbers.has(number) or 0 <= number < limit }
+}
+
+// Each row uses only signals that exist, and has a step that's small enough to store.
+pub spec fn Microcode.is_valid(self) -> Bool {
+  every row in @rows {
+    are_below(row.signals, @signal_count) and step_number(row.successor) <= 1 << 56
+  }
+}
+
 // Both versions store a successor as two numbers, its step and its target, so none of the saving
 // comes from a wasteful wide version.
 pub fn Successor.step(self) -> Size {
