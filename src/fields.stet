@@ -1,7 +1,7 @@
 // A field holds the code of whichever of its signals is on.
 import bitset { BitSet }
-import ./microcode { Row }
-import ./rom { Width, width_for }
+import ./microcode { Microcode, Row }
+import ./rom { Width, digit_count, width_for }
 
 // The signals take the codes in order. They start at 1, and 0 turns them all off, unless every row
 // uses one of them. Then there's no idle code, and they start at 0.
@@ -10,9 +10,7 @@ pub data Field { signals: List<Size>, has_idle_code: Bool }
 // Returns none if a row uses two of the signals, since they then can't share a field.
 pub fn Field.of(take signals: List<Size>, rows: [Row]) -> Field? {
   claim (result is not none) == are_exclusive(signals, rows)
-  claim if result is some(field) {
-    field.signals == old signals and every row in rows { field.can_hold(row.signals) }
-  }
+  claim if result is some(field) { field.signals == old signals and field.suits(rows) }
 
   var has_idle_code = false
   for row in rows {
@@ -35,17 +33,45 @@ pub spec fn Field.can_hold(self, on: BitSet) -> Bool {
   used == 1 or (used == 0 and @has_idle_code)
 }
 
+// It has a code for every row, and an idle code only if some row needs one.
+pub spec fn Field.suits(self, rows: [Row]) -> Bool {
+  (every row in rows { @can_hold(row.signals) })
+    and (not @has_idle_code
+      or any row in rows { @signals.count(signal => row.signals.has(signal)) == 0 })
+}
+
+// Each signal that a row uses has a place in a field, and there are no other places. So these
+// fields lose nothing, and have no code to spare.
+pub spec fn is_grouping(fields: [Field], wide: Microcode) -> Bool {
+  (every field in fields { field.suits(wide.rows) })
+    and (every signal in 0..wide.signal_count {
+      not wide.uses(signal) or any field in fields { field.signals.has(signal) }
+    })
+    and fields.sum(field => Int(field.signals.size))
+      == range_list(0, wide.signal_count).count(signal => wide.uses(signal))
+}
+
+// The bits that it takes to write the field's last code.
+pub spec fn Field.digit_count(self) -> Int { digit_count(@signals.size + Int(@has_idle_code) - 1) }
+
 pub fn width_of(signal_count: Size, has_idle_code: Bool) -> Width {
   width_for(max(signal_count + Int(has_idle_code) - 1, 0))
 }
 
-pub fn Field.width(self) -> Width { width_of(@signals.size, @has_idle_code) }
+pub fn Field.width(self) -> Width {
+  claim result == @digit_count()
+  claim @code_count() <= 1 << result
+
+  width_of(@signals.size, @has_idle_code)
+}
 
 fn Field.first_code(self) -> Size { Int(@has_idle_code) }
 
 pub fn Field.code_count(self) -> Size { @first_code() + @signals.size }
 
 pub fn Field.encode(self, on: BitSet) -> Size {
+  claim if @can_hold(on) { result < @code_count() }
+
   // Decoding turns on no signal that was off, and loses none of the field's that was on.
   claim if @can_hold(on) and @decode(result) is some(signal) { on.has(signal) }
   claim if @can_hold(on) {

@@ -6,7 +6,7 @@
 import bitset { BitSet }
 import parallel
 import random
-import ./fields { Field, are_exclusive, width_of }
+import ./fields { Field, are_exclusive, is_grouping, width_of }
 import ./microcode { Microcode }
 
 // The number of searches is fixed, and so are their seeds, so each run finds the same fields.
@@ -18,16 +18,47 @@ const first_temperature = 0.1
 
 // Returns fields for all the signals that some row uses, in the order of their first signals.
 pub fn group_signals(wide: Microcode) -> List<Field> {
+  proved require wide.is_valid()
   claim every field in result { are_exclusive(field.signals, wide.rows) }
+  claim is_grouping(result, wide)
 
   graph = Graph.of(wide)
   seeds = List.filled_by(search_count, seed => seed)
   plans = parallel.map(seeds, seed => anneal(graph, seed))
   best = plans.min_by(plan => plan.width) else panic("there's at least one search")
 
+  fields_of(graph.signals, best.group_of, wide)
+}
+
+// Returns a field for each group.
+fn fields_of(signals: [Size], group_of: [Size], wide: Microcode) -> List<Field> {
+  proved require every signal in signals { signal < group_of.size }
+  claim every field in result { field.suits(wide.rows) }
+  claim every signal in signals {
+    any field in result { field.signals.has(signal) }
+  }
+
+  claim result.sum(field => Int(field.signals.size)) == signals.size
+
+  var groups = Map<Size, List<Size>>()
+  for at, signal in signals {
+    invariant groups.entry_list().sum(each => Int(each.value.size)) == at
+    invariant every done in signals[..at] {
+      groups.get(group_of[done]) is some(group) and group.has(done)
+    }
+
+    groups.get_or_insert(group_of[signal], []).push(signal)
+  }
+
+  entries = groups.entry_list()
   var found = List<Field>()
-  for _, signals in graph.signals.group_by(signal => best.group_of[signal]) {
-    found.push(Field.of(signals, wide.rows) else panic("a group's signals never clash"))
+  for at, entry in entries {
+    invariant found.size == at
+      and every i, field in found { field.signals == entries[i].value and field.suits(wide.rows) }
+    invariant found.sum(field => Int(field.signals.size))
+      == entries[..at].sum(each => Int(each.value.size))
+
+    found.push(Field.of(entry.value, wide.rows) else panic("a group's signals never clash"))
   }
 
   found
@@ -37,6 +68,9 @@ pub fn group_signals(wide: Microcode) -> List<Field> {
 type Graph { signals: List<Size>, clashes: List<BitSet>, use_counts: List<Size>, row_count: Size }
 
 fn Graph.of(wide: Microcode) -> Graph {
+  proved require wide.is_valid()
+  claim result.signals == range_list(0, wide.signal_count).filter(signal => wide.uses(signal))
+
   var clashes = List.filled(wide.signal_count, BitSet.new())
   for row in wide.rows {
     for signal in row.signals.iter() { clashes[signal].add_all(row.signals) }
@@ -52,6 +86,8 @@ fn Graph.of(wide: Microcode) -> Graph {
 type Plan { group_of: List<Size>, width: Int }
 
 fn anneal(graph: Graph, seed: Int) -> Plan {
+  claim result.group_of.size == graph.clashes.size
+
   var rng = random.new(seed), search = Search.new(graph)
 
   // It starts by placing the signals that clash most, since they have the fewest choices.

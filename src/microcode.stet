@@ -106,11 +106,35 @@ pub fn Microcode.bit_count(self) -> Size {
   @rows.size * @row_width() + Rom.of(@dispatch_table).bit_count()
 }
 
+pub spec fn Microcode.uses(self, signal: Int) -> Bool {
+  any row in @rows { row.signals.has(signal) }
+}
+
 // Returns the number of rows that use each signal.
 pub fn Microcode.use_counts(self) -> List<Size> {
+  proved require @is_valid()
+  claim never panics
+  claim result.size == @signal_count
+  claim every signal, count in result { count == @rows.count(row => row.signals.has(signal)) }
+
   var counts = List<Size>.filled(@signal_count, 0)
-  for row in @rows {
-    for signal in row.signals.iter() { counts[signal] += 1 }
+  for done, row in @rows {
+    invariant counts.size == @signal_count
+    invariant every signal, count in counts {
+      count == @rows[..done].count(each => each.signals.has(signal))
+    }
+
+    spec before = counts
+    signals = row.signals.list()
+    for at, signal in signals {
+      invariant counts.size == @signal_count
+      invariant every other, count in counts {
+        count == before[other] + Int(signals[..at].has(other))
+      }
+
+      prove every k in 0..at { signals[k] < signal }
+      counts[signal] += 1
+    }
   }
 
   counts

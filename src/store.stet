@@ -24,6 +24,7 @@ pub type Store {
 }
 
 pub fn pack(wide: Microcode) -> Store {
+  proved require wide.is_valid()
   claim result.first.word_count == wide.rows.size
   claim every address, row in wide.rows { is_same_row(result.expand(address), row) }
   claim every opcode, address in wide.dispatch_table { result.dispatch.word(opcode) == address }
