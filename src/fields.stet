@@ -69,8 +69,20 @@ fn Field.first_code(self) -> Size { Int(@has_idle_code) }
 
 pub fn Field.code_count(self) -> Size { @first_code() + @signals.size }
 
+pub spec fn Field.turns_on(self, code: Int, signal: Int) -> Bool {
+  @signals.get(code - Int(@has_idle_code)) == signal
+}
+
+// The code is one of the field's, and turns on just those of its signals that are in `on`.
+pub spec fn Field.is_code_for(self, code: Int, on: BitSet) -> Bool {
+  0 <= code < @signals.size + Int(@has_idle_code) and every signal: Int {
+    @turns_on(code, signal) == (on.has(signal) and @signals.has(signal))
+  }
+}
+
 pub fn Field.encode(self, on: BitSet) -> Size {
-  claim if @can_hold(on) { result < @code_count() }
+  claim never panics
+  claim if @can_hold(on) { @is_code_for(result, on) }
 
   // Decoding turns on no signal that was off, and loses none of the field's that was on.
   claim if @can_hold(on) and @decode(result) is some(signal) { on.has(signal) }

@@ -57,6 +57,8 @@ pub fn Successor.of(step: Size, target: Size) -> Successor {
 }
 
 pub fn Microcode.steps(self) -> List<Size> {
+  proved require @is_valid()
+  claim never panics
   claim result == @rows.map(row => step_number(row.successor))
 
   @rows.map(row => row.successor.step())
@@ -94,6 +96,7 @@ pub spec fn Microcode.size_with(self, signal_width: Int) -> Int {
 }
 
 pub fn Microcode.row_width(self) -> Size {
+  proved require @is_valid()
   claim result == @signal_count + @successor_width()
 
   @signal_count + widest(@steps()) + widest(@targets())
@@ -101,6 +104,7 @@ pub fn Microcode.row_width(self) -> Size {
 
 // Returns the size of the wide version.
 pub fn Microcode.bit_count(self) -> Size {
+  proved require @is_valid()
   claim result == @size_with(@signal_count)
 
   @rows.size * @row_width() + Rom.of(@dispatch_table).bit_count()

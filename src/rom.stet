@@ -105,8 +105,9 @@ inline fn Rom.position(self, address: Size, slot: Slot) -> Size {
   address * @word_width + slot.offset
 }
 
-pub inline fn Rom.get(self, address: Size, slot: Slot) -> Size {
+pub inline fn Rom.get(self, address: Size, slot: Slot) -> Int {
   require address < @word_count, slot.end() <= @word_width
+  claim never panics
   claim result == @number(address, slot)
 
   at = @position(address, slot)
@@ -119,7 +120,11 @@ pub inline fn Rom.get(self, address: Size, slot: Slot) -> Size {
 }
 
 // Returns a whole word, which has to be narrow enough to be one number.
-pub fn Rom.word(self, address: Size) -> Size {
+pub fn Rom.word(self, address: Size) -> Int {
+  require address < @word_count, @word_width <= 57
+  claim never panics
+  claim result == @number(address, Slot { offset: 0, width: @word_width })
+
   @get(address, Slot { offset: 0, width: @word_width })
 }
 

@@ -9,8 +9,16 @@ import ./rom { Width, widest, width_for }
 const climb_count = 48
 
 // One number from every row.
-pub data Column { values: List<Size>, width: Width }
+pub type Column { pub readonly values: List<Size>, pub readonly width: Width }
+  claim every value in @values { value < 1 << @width }
 
+pub fn Column.new(take values: List<Size>, width: Width) -> Column {
+  proved require every value in values { value < 1 << width }
+
+  Column { values, width }
+}
+
+// Returns a column that's as wide as its largest value needs.
 pub fn Column.of(take values: List<Size>) -> Column {
   width = widest(values)
   Column { values, width }
@@ -25,9 +33,14 @@ pub fn share(rows: [List<Size>]) -> Shared {
     pointer < result.words.size and result.words[pointer] == rows[i]
   }
 
+  // No word is stored twice, or for nothing.
+  claim result.words.all_distinct(word => word) and result.words.size <= rows.size
+  claim every word in result.words { rows.has(word) }
+
   var words = List<List<Size>>(), pointers = List<Size>(), known = Map<List<Size>, Size>()
   for row in rows {
     invariant every word, place in known { place < words.size and words[place] == word }
+    invariant every place, word in words { known.get(word) == place and rows.has(word) }
 
     pointer = known.get_or_insert(row, words.size)
     if pointer == words.size { words.push(row) }

@@ -4,9 +4,9 @@
 // successor's step and target. Each column is either in the row's own word of the first table, or
 // in a word of the second table, which the row points to and may share with others.
 import bitset { BitSet }
-import ./fields { Field, are_exclusive }
+import ./fields { Field, are_exclusive, is_grouping }
 import ./grouping
-import ./microcode { Microcode, Row, Successor }
+import ./microcode { Microcode, Row, Successor, step_number, target_number }
 import ./rom { Rom, Slot, widest }
 import ./sharing { Column }
 
@@ -22,6 +22,20 @@ pub type Store {
   pub readonly second: Rom,          // Each distinct word of the columns that were moved.
   pub readonly dispatch: Rom,        // The first row of each opcode.
 }
+  claim @places.size == @fields.size + 2
+
+  // Each column and each pointer is inside a word that's counted.
+  claim @first.has_room_for(@pointer)
+  claim every place in @places {
+    if place.level is :first {
+      @first.has_room_for(place.slot)
+    } else {
+      @second.has_room_for(place.slot)
+    }
+  }
+  claim every address in 0..@first.word_count {
+    @first.number(address, @pointer) < @second.word_count and @can_decode(address)
+  }
 
 pub fn pack(wide: Microcode) -> Store {
   proved require wide.is_valid()
@@ -48,9 +62,86 @@ spec fn is_same_row(a: Row, b: Row) -> Bool {
     and every signal: Int { a.signals.has(signal) == b.signals.has(signal) }
 }
 
+// What the tables hold for one column of a row.
+spec fn Store.number(self, index: Int, address: Int) -> Int {
+  place = @places.get(index) else return 0
+  match place.level {
+    :first => @first.number(address, place.slot)
+    :second => @second.number(@first.number(address, @pointer), place.slot)
+  }
+}
+
+spec fn Store.turns_on(self, address: Int, signal: Int) -> Bool {
+  any index, field in @fields { field.turns_on(@number(index, address), signal) }
+}
+
+// The bits at an address stand for just this row.
+pub spec fn Store.has_row(self, address: Int, row: Row) -> Bool {
+  0 <= address < @first.word_count
+    and (every index, field in @fields { field.is_code_for(@number(index, address), row.signals) })
+    and (every signal: Int {
+      not row.signals.has(signal) or any field in @fields { field.signals.has(signal) }
+    })
+    and @number(@fields.size, address) == step_number(row.successor) <= 1 << 56
+    and @number(@fields.size + 1, address) == target_number(row.successor)
+}
+
+pub spec fn Store.stands_for(self, wide: Microcode) -> Bool {
+  @first.word_count == wide.rows.size
+    and (every address, row in wide.rows { @has_row(address, row) })
+    and @dispatch.lists(wide.dispatch_table)
+}
+
+// Each number at an address means something, so the row can be decoded.
+spec fn Store.can_decode(self, address: Int) -> Bool {
+  (every index in 0..@places.size { @number(index, address) <= 1 << 56 })
+    and every index, field in @fields {
+      @number(index, address) < field.signals.size + Int(field.has_idle_code)
+    }
+}
+
+// Each column has the right number for each row.
+spec fn are_columns_of(columns: [Column], wide: Microcode, fields: [Field]) -> Bool {
+  columns.size == fields.size + 2
+    and (every column in columns { column.values.size == wide.rows.size })
+    and every address, row in wide.rows {
+      columns[fields.size].values[address] == step_number(row.successor)
+        and columns[fields.size + 1].values[address] == target_number(row.successor)
+        and every index, field in fields {
+          field.is_code_for(columns[index].values[address], row.signals)
+        }
+    }
+}
+
 fn columns_of(wide: Microcode, fields: [Field]) -> List<Column> {
-  codes = fields.map(field => Column.of(wide.rows.map(row => field.encode(row.signals))))
-  codes + [Column.of(wide.steps()), Column.of(wide.targets())]
+  proved require wide.is_valid(), is_grouping(fields, wide)
+  claim never panics
+  claim are_columns_of(result, wide, fields)
+
+  var columns = List<Column>()
+  for done, field in fields {
+    invariant columns.size == done
+    invariant every index, column in columns {
+      column.values.size == wide.rows.size and every address, row in wide.rows {
+        fields[index].is_code_for(column.values[address], row.signals)
+      }
+    }
+
+    columns.push(codes_of(field, wide.rows))
+  }
+
+  columns.push(Column.of(wide.steps()))
+  columns.push(Column.of(wide.targets()))
+  columns
+}
+
+fn codes_of(field: Field, rows: [Row]) -> Column {
+  proved require field.suits(rows)
+  claim never panics
+  claim result.values.size == rows.size and result.width == field.digit_count()
+  claim every address, row in rows { field.is_code_for(result.values[address], row.signals) }
+
+  Column.new(rows.map(row => field.encode(row.signals)), field.width())
 }
 
 fn Store.new(
@@ -60,50 +151,118 @@ fn Store.new(
   is_moved: [Bool],
 ) -> Store {
   require is_moved.size == columns.size
+  proved require wide.is_valid(), is_grouping(fields, wide), are_columns_of(columns, wide, fields)
+  claim result.stands_for(wide)
   claim result.fields == old fields
   claim if result.has_second_level() { is_moved.has(true) }
-
-  places = lay_out(columns, is_moved)
-  moved = List<Size>.filled_by(columns.size, index => index).filter(index => is_moved[index])
-  shared = sharing.share(
-    List.filled_by(wide.rows.size, address => moved.map(index => columns[index].values[address]))
-  )
-
-  var second = Rom.new(shared.words.size, level_width(places, :second))
-  for address, word in shared.words {
-    for at, value in word { second.put(address, places[moved[at]].slot, value) }
+  claim result.first.word_count == wide.rows.size and result.dispatch.lists(wide.dispatch_table)
+  claim every index, column in columns {
+    every address, value in column.values { result.number(index, address) == value }
   }
 
-  pointer_width = widest(shared.pointers)
-  pointer = Slot { offset: level_width(places, :first), width: pointer_width }
+  layout = lay_out(columns, is_moved)
+  shared =
+    sharing.share(List.filled_by(wide.rows.size, address => moved_part(columns, is_moved, address)))
+  pointer = Slot { offset: layout.first_width, width: widest(shared.pointers) }
+
   var first = Rom.new(wide.rows.size, pointer.end())
-  for address, value in shared.pointers { first.put(address, pointer, value) }
+  var second = Rom.new(shared.words.size, layout.second_width)
+  first.put_column(pointer, shared.pointers)
   for index, column in columns {
-    if is_moved[index] { continue }
-    for address, value in column.values { first.put(address, places[index].slot, value) }
+    invariant first.word_count == wide.rows.size and first.word_width == pointer.end()
+    invariant second.word_count == shared.words.size and second.word_width == layout.second_width
+    invariant every address, value in shared.pointers { first.number(address, pointer) == value }
+    invariant every done in 0..index {
+      is_moved[done] or every address, value in columns[done].values {
+        first.number(address, layout.places[done].slot) == value
+      }
+    }
+
+    invariant every done in 0..index {
+      not is_moved[done] or every address, word in shared.words {
+        second.number(address, layout.places[done].slot) == word[done]
+      }
+    }
+
+    slot = layout.places[index].slot
+    if is_moved[index] {
+      second.put_column(slot, shared.words.map(word => word[index]))
+    } else {
+      first.put_column(slot, column.values)
+    }
   }
 
-  Store { fields, places, pointer, first, second, dispatch: Rom.of(wide.dispatch_table) }
+  Store {
+    fields,
+    places: layout.places,
+    pointer,
+    first,
+    second,
+    dispatch: Rom.of(wide.dispatch_table),
+  }
 }
+
+// Returns a row's numbers, with 0 for each that stays in the first table.
+fn moved_part(columns: [Column], is_moved: [Bool], address: Size) -> List<Size> {
+  require is_moved.size == columns.size
+  proved require every column in columns { address < column.values.size }
+  claim never panics
+  claim result.size == columns.size
+  claim every index, number in result {
+    number == if is_moved[index] { columns[index].values[address] } else { 0 }
+  }
+
+  List.filled_by(columns.size, index => if is_moved[index] {
+    columns[index].values[address]
+  } else {
+    0
+  })
+}
+
+// The first table's width leaves out the pointer.
+type Layout { places: List<Place> = [], first_width: Size = 0, second_width: Size = 0 }
 
 // Puts each level's columns side by side, from bit 0.
-fn lay_out(columns: [Column], is_moved: [Bool]) -> List<Place> {
+fn lay_out(columns: [Column], is_moved: [Bool]) -> Layout {
   require is_moved.size == columns.size
-  claim if result.any(place => place.level is :second) { is_moved.has(true) }
-
-  var places = List<Place>(), ends = [Size(0), 0]
-  for index, column in columns {
-    level: Level = if is_moved[index] { :second } else { :first }
-    slot = Slot { offset: ends[Int(is_moved[index])], width: column.width }
-    places.push(Place { level, slot })
-    ends[Int(is_moved[index])] = slot.end()
+  claim never panics
+  claim result.places.size == columns.size
+  claim every index, place in result.places {
+    (place.level is :second) == is_moved[index]
+      and place.slot.width == columns[index].width
+      and place.slot.offset + place.slot.width
+        <= if is_moved[index] { result.second_width } else { result.first_width }
   }
 
-  places
-}
+  // No two columns share a bit.
+  claim every index, place in result.places {
+    every earlier in 0..index {
+      is_moved[earlier] != is_moved[index] or result.places[earlier].slot.is_apart_from(place.slot)
+    }
+  }
 
-fn level_width(places: [Place], level: Level) -> Size {
-  places.filter(place => place.level == level).sum(place => Int(place.slot.width))
+  var layout = Layout {}
+  for index, column in columns {
+    invariant layout.first_width + layout.second_width <= 57 * index
+
+    if is_moved[index] {
+      layout.places.push(Place {
+        level: :second,
+        slot: Slot { offset: layout.second_width, width: column.width },
+      })
+
+      layout.second_width += column.width
+    } else {
+      layout.places.push(Place {
+        level: :first,
+        slot: Slot { offset: layout.first_width, width: column.width },
+      })
+
+      layout.first_width += column.width
+    }
+  }
+
+  layout
 }
 
 pub fn Store.has_second_level(self) -> Bool { @places.any(place => place.level is :second) }
@@ -127,9 +286,19 @@ pub fn Store.one_level_bit_count(self) -> Size {
 // Does what the hardware does in each cycle: reads a row from the tables, and decodes it. `signals`
 // is overwritten.
 pub fn Store.fetch(self, address: Size, edit signals: BitSet) -> Successor {
+  require address < @first.word_count
+  claim every signal: Int { signals.has(signal) == @turns_on(address, signal) }
+  claim result == Successor.of(@number(@fields.size, address), @number(@fields.size + 1, address))
+  claim never panics
+
   pointer = @first.get(address, @pointer)
   signals.clear()
   for index, field in @fields {
+    invariant every signal: Int {
+      signals.has(signal)
+        == any done in 0..index { @fields[done].turns_on(@number(done, address), signal) }
+    }
+
     if field.decode(@column(index, address, pointer)) is some(signal) { signals.add(signal) }
   }
 
@@ -137,6 +306,11 @@ pub fn Store.fetch(self, address: Size, edit signals: BitSet) -> Successor {
 }
 
 inline fn Store.column(self, index: Size, address: Size, pointer: Size) -> Size {
+  require index < @places.size, address < @first.word_count
+  proved require pointer == @first.number(address, @pointer)
+  claim never panics
+  claim result == @number(index, address)
+
   place = @places[index]
   match place.level {
     :first => @first.get(address, place.slot)
@@ -145,12 +319,22 @@ inline fn Store.column(self, index: Size, address: Size, pointer: Size) -> Size 
 }
 
 pub fn Store.expand(self, address: Size) -> Row {
+  require address < @first.word_count
+  claim never panics
+  claim terminates
+  claim every row: Row { not @has_row(address, row) or is_same_row(result, row) }
+
   var signals = BitSet.new()
   successor = @fetch(address, edit signals)
   Row { signals, successor }
 }
 
 fn Store.expands_to(self, wide: Microcode) -> Bool {
+  proved require @stands_for(wide)
+  claim never panics
+  claim result
+  claim every address, row in wide.rows { is_same_row(@expand(address), row) }
+
   if @first.word_count != wide.rows.size { return false }
   for address, row in wide.rows {
     expanded = @expand(address)
