@@ -54,6 +54,17 @@ pub spec fn is_grouping(fields: [Field], wide: Microcode) -> Bool {
 // The bits that it takes to write the field's last code.
 pub spec fn Field.digit_count(self) -> Int { digit_count(@signals.size + Int(@has_idle_code) - 1) }
 
+// The bits that a row needs for all of its fields.
+pub spec fn total_digits(fields: [Field]) -> Int { fields.sum(field => field.digit_count()) }
+
+// Fields never take more than the one bit for each signal that they replace.
+pub proof fn grouping_is_no_wider(fields: [Field], wide: Microcode) {
+  require is_grouping(fields, wide)
+  claim 0 <= total_digits(fields) <= wide.signal_count
+
+  sum_le(fields, field => field.digit_count(), field => Int(field.signals.size))
+}
+
 pub fn width_of(signal_count: Size, has_idle_code: Bool) -> Width {
   width_for(max(signal_count + Int(has_idle_code) - 1, 0))
 }

@@ -4,10 +4,10 @@
 // successor's step and target. Each column is either in the row's own word of the first table, or
 // in a word of the second table, which the row points to and may share with others.
 import bitset { BitSet }
-import ./fields { Field, are_exclusive, is_grouping }
+import ./fields { Field, are_exclusive, grouping_is_no_wider, is_grouping, total_digits }
 import ./grouping
 import ./microcode { Microcode, Row, Successor, step_number, target_number }
-import ./rom { Rom, Slot, widest }
+import ./rom { Rom, Slot, most_digits, widest }
 import ./sharing { Column }
 
 pub type Level = first | second
@@ -24,18 +24,8 @@ pub type Store {
 }
   claim @places.size == @fields.size + 2
 
-  // Each column and each pointer is inside a word that's counted.
-  claim @first.has_room_for(@pointer)
-  claim every place in @places {
-    if place.level is :first {
-      @first.has_room_for(place.slot)
-    } else {
-      @second.has_room_for(place.slot)
-    }
-  }
-  claim every address in 0..@first.word_count {
-    @first.number(address, @pointer) < @second.word_count and @can_decode(address)
-  }
+  claim are_in_bounds(@places, @pointer, @first, @second)
+  claim every address in 0..@first.word_count { @can_decode(address) }
 
 pub fn pack(wide: Microcode) -> Store {
   proved require wide.is_valid()
@@ -45,7 +35,19 @@ pub fn pack(wide: Microcode) -> Store {
   claim every field in result.fields { are_exclusive(field.signals, wide.rows) }
   claim if result.has_second_level() { result.bit_count() < result.one_level_bit_count() }
 
+  // That size is worked out here from the microcode and its fields, and not from the store. It's
+  // also the size of the store that's built when there's no second level.
+  spec one_level_size = wide.size_with(total_digits(result.fields))
+  claim is_grouping(result.fields, wide)
+  claim result.one_level_bit_count() == one_level_size
+  claim if not result.has_second_level() { result.bit_count() == one_level_size }
+
+  // Packing never makes the store larger.
+  claim result.bit_count() <= wide.size_with(wide.signal_count)
+
   fields = grouping.group_signals(wide)
+  proof grouping_is_no_wider(fields, wide)
+  prove wide.size_with(total_digits(fields)) <= wide.size_with(wide.signal_count)
   columns = columns_of(wide, fields)
   is_moved = sharing.choose_columns(columns, fields.size, wide.rows.size)
   var packed = Store.new(wide, fields, columns, is_moved)
@@ -62,13 +64,31 @@ spec fn is_same_row(a: Row, b: Row) -> Bool {
     and every signal: Int { a.signals.has(signal) == b.signals.has(signal) }
 }
 
+// Each column, and each word that's pointed to, is inside a table whose bits are counted.
+spec fn are_in_bounds(places: [Place], pointer: Slot, first: Rom, second: Rom) -> Bool {
+  first.has_room_for(pointer)
+    and (every place in places {
+      if place.level is :first {
+        first.has_room_for(place.slot)
+      } else {
+        second.has_room_for(place.slot)
+      }
+    })
+    and every address in 0..first.word_count { first.number(address, pointer) < second.word_count }
+}
+
 // What the tables hold for one column of a row.
+spec fn number_in(place: Place, address: Int, pointer: Slot, first: Rom, second: Rom) -> Int {
+  opaque
+  match place.level {
+    :first => first.number(address, place.slot)
+    :second => second.number(first.number(address, pointer), place.slot)
+  }
+}
+
 spec fn Store.number(self, index: Int, address: Int) -> Int {
   place = @places.get(index) else return 0
-  match place.level {
-    :first => @first.number(address, place.slot)
-    :second => @second.number(@first.number(address, @pointer), place.slot)
-  }
+  number_in(place, address, @pointer, @first, @second)
 }
 
 spec fn Store.turns_on(self, address: Int, signal: Int) -> Bool {
@@ -100,9 +120,13 @@ spec fn Store.can_decode(self, address: Int) -> Bool {
     }
 }
 
-// Each column has the right number for each row.
+spec fn total_width(columns: [Column]) -> Int { columns.sum(column => Int(column.width)) }
+
+// Each column has the right number for each row, and together they're no wider than they have to
+// be.
 spec fn are_columns_of(columns: [Column], wide: Microcode, fields: [Field]) -> Bool {
   columns.size == fields.size + 2
+    and total_width(columns) == total_digits(fields) + wide.successor_width()
     and (every column in columns { column.values.size == wide.rows.size })
     and every address, row in wide.rows {
       columns[fields.size].values[address] == step_number(row.successor)
@@ -120,7 +144,7 @@ fn columns_of(wide: Microcode, fields: [Field]) -> List<Column> {
 
   var columns = List<Column>()
   for done, field in fields {
-    invariant columns.size == done
+    invariant columns.size == done and total_width(columns) == total_digits(fields[..done])
     invariant every index, column in columns {
       column.values.size == wide.rows.size and every address, row in wide.rows {
         fields[index].is_code_for(column.values[address], row.signals)
@@ -154,22 +178,54 @@ fn Store.new(
   proved require wide.is_valid(), is_grouping(fields, wide), are_columns_of(columns, wide, fields)
   claim result.stands_for(wide)
   claim result.fields == old fields
-  claim if result.has_second_level() { is_moved.has(true) }
+  claim result.has_second_level() == is_moved.has(true)
+  claim result.one_level_width() == total_width(columns)
+  claim result.dispatch.word_width == most_digits(wide.dispatch_table)
+  claim is_moved.has(true)
+    or (result.first.word_width == total_width(columns) and result.second.word_width == 0)
   claim result.first.word_count == wide.rows.size and result.dispatch.lists(wide.dispatch_table)
+
+  Tables { places, pointer, first, second } = take Tables.of(columns, is_moved, wide.rows.size)
+  Store { fields, places, pointer, first, second, dispatch: Rom.of(wide.dispatch_table) }
+}
+
+type Tables { places: List<Place>, pointer: Slot, first: Rom, second: Rom }
+
+// Stores any columns, each in the level that was chosen for it.
+fn Tables.of(columns: [Column], is_moved: [Bool], row_count: Size) -> Tables {
+  require is_moved.size == columns.size
+  proved require every column in columns { column.values.size == row_count }
+  claim result.places.size == columns.size and result.first.word_count == row_count
+  claim are_in_bounds(result.places, result.pointer, result.first, result.second)
   claim every index, column in columns {
-    every address, value in column.values { result.number(index, address) == value }
+    every address, value in column.values {
+      number_in(result.places[index], address, result.pointer, result.first, result.second) == value
+    }
   }
+
+  claim every index, place in result.places { (place.level is :second) == is_moved[index] }
+  claim result.places.sum(place => Int(place.slot.width)) == total_width(columns)
+  claim is_moved.has(true)
+    or (result.first.word_width == total_width(columns) and result.second.word_width == 0)
 
   layout = lay_out(columns, is_moved)
   shared =
-    sharing.share(List.filled_by(wide.rows.size, address => moved_part(columns, is_moved, address)))
+    sharing.share(List.filled_by(row_count, address => moved_part(columns, is_moved, address)))
+  prove if not is_moved.has(true) { shared.words.size <= 1 } by {
+    prove every word in shared.words {
+      word.size == columns.size and every number in word { number == 0 }
+    }
+
+    prove shared.words.size <= 1 or shared.words[0] == shared.words[1]
+  }
+
   pointer = Slot { offset: layout.first_width, width: widest(shared.pointers) }
 
-  var first = Rom.new(wide.rows.size, pointer.end())
+  var first = Rom.new(row_count, pointer.end())
   var second = Rom.new(shared.words.size, layout.second_width)
   first.put_column(pointer, shared.pointers)
   for index, column in columns {
-    invariant first.word_count == wide.rows.size and first.word_width == pointer.end()
+    invariant first.word_count == row_count and first.word_width == pointer.end()
     invariant second.word_count == shared.words.size and second.word_width == layout.second_width
     invariant every address, value in shared.pointers { first.number(address, pointer) == value }
     invariant every done in 0..index {
@@ -192,14 +248,7 @@ fn Store.new(
     }
   }
 
-  Store {
-    fields,
-    places: layout.places,
-    pointer,
-    first,
-    second,
-    dispatch: Rom.of(wide.dispatch_table),
-  }
+  Tables { places: layout.places, pointer, first, second }
 }
 
 // Returns a row's numbers, with 0 for each that stays in the first table.
@@ -227,6 +276,9 @@ fn lay_out(columns: [Column], is_moved: [Bool]) -> Layout {
   require is_moved.size == columns.size
   claim never panics
   claim result.places.size == columns.size
+  claim result.places.sum(place => Int(place.slot.width)) == total_width(columns)
+  claim result.first_width + result.second_width == total_width(columns)
+  claim is_moved.has(true) or result.second_width == 0
   claim every index, place in result.places {
     (place.level is :second) == is_moved[index]
       and place.slot.width == columns[index].width
@@ -243,7 +295,10 @@ fn lay_out(columns: [Column], is_moved: [Bool]) -> Layout {
 
   var layout = Layout {}
   for index, column in columns {
-    invariant layout.first_width + layout.second_width <= 57 * index
+    invariant layout.first_width + layout.second_width
+      == total_width(columns[..index])
+      <= 57 * index
+    invariant layout.places.sum(place => Int(place.slot.width)) == total_width(columns[..index])
 
     if is_moved[index] {
       layout.places.push(Place {
