@@ -27,6 +27,11 @@ pub spec fn Microcode.is_valid(self) -> Bool {
   }
 }
 
+// Every size that packing works out fits in a Size. A machine would need petabytes to break this.
+pub spec fn Microcode.is_countable(self) -> Bool {
+  (@rows.size + 1) * (@signal_count + 256) <= 1 << 55
+}
+
 // Both versions store a successor as two numbers, its step and its target, so none of the saving
 // comes from a wasteful wide version.
 pub fn Successor.step(self) -> Size {

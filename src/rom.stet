@@ -71,6 +71,14 @@ pub fn widest(numbers: [Size]) -> Width {
   width_for(numbers.max() else 0)
 }
 
+pub proof fn digits_at_most(number: Int, width: Int) {
+  require 0 <= width <= 57, number < 1 << width
+  decreases width
+  claim digit_count(number) <= width
+
+  if width > 0 { digits_at_most(number / 2, width - 1) }
+}
+
 proof fn digits_between(number: Int, width: Int) {
   require 0 <= width <= 57, 0 <= number < 1 << width, width == 0 or number >= 1 << (width - 1)
   decreases width

@@ -28,6 +28,7 @@ pub type Store {
   claim every address in 0..@first.word_count { @can_decode(address) }
 
 pub fn pack(wide: Microcode) -> Store {
+  require (wide.rows.size + 1) * (wide.signal_count + 256) <= 1 << 55
   proved require wide.is_valid()
   claim result.first.word_count == wide.rows.size
   claim every address, row in wide.rows { is_same_row(result.expand(address), row) }
