@@ -27,7 +27,7 @@ pub spec fn Microcode.is_valid(self) -> Bool {
   }
 }
 
-// Every size that packing works out fits in a Size. A machine would need petabytes to break this.
+// Every size that packing works out fits in a Size. Only a wide store of petabytes breaks this.
 pub spec fn Microcode.is_countable(self) -> Bool {
   (@rows.size + 1) * (@signal_count + 256) <= 1 << 55
 }

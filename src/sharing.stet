@@ -28,6 +28,7 @@ pub fn Column.of(take values: List<Size>) -> Column {
 pub data Shared { words: List<List<Size>>, pointers: List<Size> }
 
 pub fn share(rows: [List<Size>]) -> Shared {
+  claim never panics
   claim result.pointers.size == rows.size
   claim every i, pointer in result.pointers {
     pointer < result.words.size and result.words[pointer] == rows[i]
@@ -54,6 +55,10 @@ pub fn share(rows: [List<Size>]) -> Shared {
 // it may still save nothing. The first climb starts with every column moved, the second with just
 // the first `field_count`, and the rest at random.
 pub fn choose_columns(columns: [Column], field_count: Size, row_count: Size) -> List<Bool> {
+  proved require can_be_tried(columns, row_count)
+  claim never panics
+  claim result.size == columns.size
+
   choices = parallel.filled_by(climb_count, seed => {
     var rng = random.new(seed)
     chance = rng.float()
@@ -70,11 +75,24 @@ pub fn choose_columns(columns: [Column], field_count: Size, row_count: Size) -> 
   best.is_moved
 }
 
+// Each column has a value for each row, and no size that's worked out from them can overflow.
+pub spec fn can_be_tried(columns: [Column], row_count: Int) -> Bool {
+  (every column in columns { column.values.size == row_count })
+    and row_count <= 1 << 48
+    and row_count * (total_width(columns) + 57) <= 1 << 55
+}
+
+pub spec fn total_width(columns: [Column]) -> Int { columns.sum(column => Int(column.width)) }
+
 type Choice { is_moved: List<Bool>, bit_count: Int }
 
 // Moves one column at a time, either way, for as long as that helps. A column also comes back if
 // that makes no difference, since otherwise a climb would be stuck wherever all the words differ.
 fn climb(columns: [Column], row_count: Size, start: [Bool], edit rng: random.Rng) -> Choice {
+  proved require can_be_tried(columns, row_count), start.size == columns.size
+  claim never panics
+  claim result.is_moved.size == columns.size
+
   var trial = Trial.new(columns, row_count, edit rng)
   for index, is_moved in start {
     if is_moved { trial.toggle(index) }
@@ -83,9 +101,20 @@ fn climb(columns: [Column], row_count: Size, start: [Bool], edit rng: random.Rng
   var order = List<Size>.filled_by(columns.size, index => index)
   var least = trial.bit_count(), is_settled = false
   while not is_settled {
+    invariant least >= 0
+      and trial.columns.size == columns.size
+      and every index in order { index < columns.size }
+    decreases (least, trial.moved_count(), Int(not is_settled))
+
+    spec (least_before, moved_before) = (least, trial.moved_count())
     is_settled = true
     rng.shuffle(edit order)
     for index in order {
+      invariant 0 <= least <= least_before and trial.columns.size == columns.size
+      invariant least < least_before
+        or trial.moved_count() < moved_before
+        or (is_settled and trial.moved_count() == moved_before)
+
       trial.toggle(index)
       bit_count = trial.bit_count()
       if bit_count < least or (bit_count == least and not trial.is_moved[index]) {
@@ -108,9 +137,15 @@ type Trial {
   hashes: List<u64>,  // One for each row.
   seen: List<u64>,    // A hash table for counting them, in which 0 is an empty place.
 }
+  claim can_be_tried(@columns, @hashes.size)
+  claim @multipliers.size == @columns.size and @is_moved.size == @columns.size
+  claim @seen.size > @hashes.size and @seen.size.is_power_of_two()
 
 fn Trial.new(columns: [Column], row_count: Size, edit rng: random.Rng) -> Trial {
   from columns
+  proved require can_be_tried(columns, row_count)
+  claim never panics
+  claim result.columns.size == columns.size
 
   // Hashes start odd and multipliers are even, so no hash is ever 0.
   Trial {
@@ -122,7 +157,13 @@ fn Trial.new(columns: [Column], row_count: Size, edit rng: random.Rng) -> Trial 
   }
 }
 
+spec fn Trial.moved_count(self) -> Int { @is_moved.count(is_moved => is_moved) }
+
 fn Trial.toggle(edit self, index: Size) {
+  require index < @columns.size
+  claim never panics
+  claim @is_moved == (old @is_moved).with_item_at(index, not (old @is_moved)[index])
+
   multiplier = if @is_moved[index] { u64(0) -% @multipliers[index] } else { @multipliers[index] }
   for row, value in @columns[index].values {
     @hashes[row] = @hashes[row] +% u64(value) *% multiplier
@@ -133,9 +174,15 @@ fn Trial.toggle(edit self, index: Size) {
 
 // Returns the size of both tables.
 fn Trial.bit_count(edit self) -> Int {
+  claim never panics
+  claim result >= 0
+
   word_count = count_distinct(@hashes, edit @seen)
   var bits = @hashes.size * width_for(max(word_count - 1, 0))
   for index, column in @columns {
+    invariant 0 <= bits <= @hashes.size * (total_width(@columns[..index]) + 57)
+
+    prove total_width(@columns[..index + 1]) <= total_width(@columns)
     bits += column.width * if @is_moved[index] { word_count } else { @hashes.size }
   }
 
@@ -144,15 +191,38 @@ fn Trial.bit_count(edit self) -> Int {
 
 fn count_distinct(hashes: [u64], edit seen: [u64]) -> Size {
   require seen.size > hashes.size, seen.size.is_power_of_two()
+  claim never panics
+  claim result <= hashes.size
 
   seen.fill(0)
   var count = 0
-  for hash in hashes {
-    var at = Int((hash *% 0x9e37_79b9_7f4a_7c15).mul_high(u64(seen.size)))
-    while seen[at] != 0 and seen[at] != hash { at = (at + 1) & (seen.size - 1) }
+  for done, hash in hashes {
+    invariant 0 <= count <= done and seen.count(place => place == 0) >= seen.size - done
+
+    // There's always an empty place, and each probe gets nearer to it.
+    spec empty = seen.find_where(place => place == 0) else 0
+    var at = first_place(hash, seen.size)
+    while seen[at] != 0 and seen[at] != hash {
+      invariant at < seen.size
+      decreases if at <= empty { empty - at } else { empty + seen.size - at }
+
+      at = (at + 1) & (seen.size - 1)
+    }
+
     count += Int(seen[at] == 0)
     seen[at] = hash
   }
 
   count
+}
+
+inline fn first_place(hash: u64, place_count: Size) -> Size {
+  require place_count > 0
+  claim never panics
+  claim result < place_count
+
+  mixed = hash *% 0x9e37_79b9_7f4a_7c15
+  prove Int(mixed) * place_count < (1 << 64) * place_count
+  prove pow256(8) == 1 << 64
+  Int(mixed.mul_high(u64(place_count)))
 }

@@ -8,7 +8,7 @@ import ./fields { Field, are_exclusive, grouping_is_no_wider, is_grouping, total
 import ./grouping
 import ./microcode { Microcode, Row, Successor, step_number, target_number }
 import ./rom { Rom, Slot, most_digits, widest }
-import ./sharing { Column }
+import ./sharing { Column, total_width }
 
 pub type Level = first | second
 pub data Place { level: Level, slot: Slot }
@@ -27,9 +27,16 @@ pub type Store {
   claim are_in_bounds(@places, @pointer, @first, @second)
   claim every address in 0..@first.word_count { @can_decode(address) }
 
+  // Its size with one level can be counted.
+  claim @first.word_count * @places.sum(place => Int(place.slot.width))
+      + @dispatch.word_count * @dispatch.word_width
+    <= 1 << 56
+
 pub fn pack(wide: Microcode) -> Store {
   require (wide.rows.size + 1) * (wide.signal_count + 256) <= 1 << 55
   proved require wide.is_valid()
+  claim never panics
+  claim terminates
   claim result.first.word_count == wide.rows.size
   claim every address, row in wide.rows { is_same_row(result.expand(address), row) }
   claim every opcode, address in wide.dispatch_table { result.dispatch.word(opcode) == address }
@@ -50,8 +57,12 @@ pub fn pack(wide: Microcode) -> Store {
   proof grouping_is_no_wider(fields, wide)
   prove wide.size_with(total_digits(fields)) <= wide.size_with(wide.signal_count)
   columns = columns_of(wide, fields)
+  prove total_width(columns) <= wide.signal_count + 114
+  prove wide.rows.size * (total_width(columns) + 57) <= 1 << 55
   is_moved = sharing.choose_columns(columns, fields.size, wide.rows.size)
   var packed = Store.new(wide, fields, columns, is_moved)
+  prove packed.first.word_count * packed.one_level_width() <= 1 << 55
+  prove packed.dispatch.word_count * packed.dispatch.word_width <= 57 << 48
   if packed.bit_count() >= packed.one_level_bit_count() {
     packed = Store.new(wide, fields, columns, List.filled(columns.size, false))
   }
@@ -121,8 +132,6 @@ spec fn Store.can_decode(self, address: Int) -> Bool {
     }
 }
 
-spec fn total_width(columns: [Column]) -> Int { columns.sum(column => Int(column.width)) }
-
 // Each column has the right number for each row, and together they're no wider than they have to
 // be.
 spec fn are_columns_of(columns: [Column], wide: Microcode, fields: [Field]) -> Bool {
@@ -142,6 +151,7 @@ fn columns_of(wide: Microcode, fields: [Field]) -> List<Column> {
   proved require wide.is_valid(), is_grouping(fields, wide)
   claim never panics
   claim are_columns_of(result, wide, fields)
+  claim wide.successor_width() <= 114
 
   var columns = List<Column>()
   for done, field in fields {
@@ -177,7 +187,12 @@ fn Store.new(
 ) -> Store {
   require is_moved.size == columns.size
   proved require wide.is_valid(), is_grouping(fields, wide), are_columns_of(columns, wide, fields)
+  proved require sharing.can_be_tried(columns, wide.rows.size)
+  claim never panics
   claim result.stands_for(wide)
+  claim result.first.word_count * result.first.word_width
+      + result.second.word_count * result.second.word_width
+    <= wide.rows.size * (total_width(columns) + 57)
   claim result.fields == old fields
   claim result.has_second_level() == is_moved.has(true)
   claim result.one_level_width() == total_width(columns)
@@ -195,7 +210,11 @@ type Tables { places: List<Place>, pointer: Slot, first: Rom, second: Rom }
 // Stores any columns, each in the level that was chosen for it.
 fn Tables.of(columns: [Column], is_moved: [Bool], row_count: Size) -> Tables {
   require is_moved.size == columns.size
-  proved require every column in columns { column.values.size == row_count }
+  proved require sharing.can_be_tried(columns, row_count)
+  claim never panics
+  claim result.first.word_count * result.first.word_width
+      + result.second.word_count * result.second.word_width
+    <= row_count * (total_width(columns) + 57)
   claim result.places.size == columns.size and result.first.word_count == row_count
   claim are_in_bounds(result.places, result.pointer, result.first, result.second)
   claim every index, column in columns {
@@ -336,6 +355,8 @@ pub fn Store.bit_count(self) -> Size {
 pub fn Store.one_level_width(self) -> Size { @places.sum(place => Int(place.slot.width)) }
 
 pub fn Store.one_level_bit_count(self) -> Size {
+  claim never panics
+
   @first.word_count * @one_level_width() + @dispatch.bit_count()
 }
 
