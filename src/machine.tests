@@ -1,3 +1,6 @@
+import random
+import ./blueprints { Blueprint, sets_twice }
+
 const declarations = """
   register ir 2
   register zero 1
@@ -81,4 +84,54 @@ const campus8: [u8] = embed "../examples/campus8.machine"
 test "the example machine is valid" {
   machine = parse(campus8.utf8_lossy())
   expect machine.microcode.signal_count == 38 and machine.opcodes.size == 60
+}
+
+// Returns the rows as they were read, with a name in place of each signal's or condition's number.
+fn rows_by_name(machine: Machine) -> List<blueprints.Row> {
+  machine.microcode.rows.map(row => blueprints.Row {
+    signals: row.signals.list().map(signal => machine.datapath.signals[signal].name).sorted(),
+    arrow: match row.successor {
+      :next => :next
+      :dispatch => :dispatch
+      :goto(target) => :goto(target)
+      :branch(condition, target) =>
+        :branch(target, machine.datapath.parts[machine.conditions[condition]].name)
+    },
+  })
+}
+
+test "the rows that are read are those that were written, however they're spelled" (seed: u32) {
+  var rng = random.new(seed)
+  for _ in 0..10 {
+    blueprint = Blueprint.random(edit rng)
+    machine = parse(blueprint.text(edit rng))
+    expect rows_by_name(machine)
+      == blueprint.rows.map(row => blueprints.Row { ..row, signals: row.signals.sorted() })
+
+    expect machine.microcode.signal_count == blueprint.signals.size
+    expect machine.microcode.dispatch_table.map(row => Int(row)) == blueprint.dispatch_table()
+  }
+}
+
+test "a machine is refused just when a row sets the same thing twice" (seed: u32) {
+  var rng = random.new(seed)
+  for _ in 0..10 {
+    var blueprint = Blueprint.random(edit rng)
+    signal = rng.choice(blueprint.signals) else continue
+    address = rng.below(blueprint.rows.size)
+    blueprint.rows[address].signals.push_unique(signal.name)
+
+    message = {
+      _ = parse(blueprint.text(edit rng))
+      ""
+    } catch e {
+      e.message
+    }
+
+    if sets_twice(blueprint.actions_of(blueprint.rows[address].signals)) {
+      expect message.contains("is set twice in one cycle")
+    } else {
+      expect message == ""
+    }
+  }
 }
