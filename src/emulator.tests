@@ -1,4 +1,6 @@
 import random
+import ./blueprints { Blueprint }
+import ./model { Model, cut }
 
 const campus8: [u8] = embed "../examples/campus8.machine"
 
@@ -90,4 +92,33 @@ test "random programs do the same on both versions of the example" {
   }
 
   expect rows_reached.size > 100
+}
+
+// Returns a state in the model's terms.
+fn as_model(state: State, loaded: Machine) -> Model {
+  var registers = Map<Text, u64>()
+  for number, part in loaded.datapath.parts {
+    if part.kind is :register { registers[part.name] = state.values[number] }
+  }
+
+  State { memory, row, cycles, printed, has_halted, .. } = state
+  Model { registers, memory, row, cycles, printed, has_halted }
+}
+
+test "both versions of a random machine do what a plain model of it does" (seed: u32) {
+  var rng = random.new(seed)
+  for _ in 0..5 {
+    blueprint = Blueprint.random(edit rng)
+    loaded = machine.parse(blueprint.text(edit rng))
+    packed = store.pack(loaded.microcode)
+    program = List.filled_by(
+      rng.between(0, blueprint.memory_size),
+      _ => cut(rng.next(), blueprint.memory_width),
+    )
+    for max_cycles in [1, 2, 5, 40] {
+      expected = Model.run(blueprint, program, max_cycles)
+      expect as_model(run(loaded, loaded.microcode, program, max_cycles), loaded) == expected
+      expect as_model(run(loaded, packed, program, max_cycles), loaded) == expected
+    }
+  }
 }
