@@ -1,3 +1,6 @@
+import random
+import ./blueprints { join_lines, spell }
+
 const tiny = "memory 4 3\nregister ir 4\ndispatch ir else go\ninstruction go 5: -> go"
 
 fn assembled(text: Str, machine_text: Str = tiny) -> Program {
@@ -34,4 +37,30 @@ test "a program has to fit in the memory" {
     line: 1,
     message: "the machine has no memory for a program",
   }
+}
+
+// Each word is written as a number, or as an instruction or a label that has its value.
+test "a program is read as it was written, however it's spelled" (seed: u32) {
+  var rng = random.new(seed), lines = List<Text>()
+  words = List.filled_by(rng.between(0, 16), _ => u64(rng.below(32)))
+  var expected: List<u64>? = none
+  for address, word in words {
+    if rng.chance(0.2) {
+      numbers = List.filled_by(rng.below(3), _ => rng.next())
+      lines.push("expect {numbers.map(number => spell(number, edit rng)).join(" ")}")
+      lines.push("")
+      expected = (expected else []) + numbers
+    }
+
+    // A label has to begin its line, and may have the line to itself.
+    if words.has(u64(address)) { lines.push("at{address}~:~") }
+    if lines.is_empty() or rng.chance(0.3) { lines.push("") }
+    var spellings = [spell(word, edit rng)].list()
+    if word == 5 { spellings.push("go") }
+    if word < words.size { spellings.push("at{word}") }
+    lines[lines.size - 1].add("{spellings[rng.below(spellings.size)]} ")
+  }
+
+  expect assembled(join_lines(lines, edit rng), tiny.replace("memory 4 3", "memory 16 5"))
+    == Program { words, expected }
 }

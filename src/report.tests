@@ -1,5 +1,6 @@
 // These tests act as the machine's builders, who have nothing but the printout.
 import random
+import ./blueprints { Blueprint }
 
 const campus8: [u8] = embed "../examples/campus8.machine"
 
@@ -10,6 +11,12 @@ fn listed(printout: Str, table: Str) -> List<Text> {
     .map(line => { Text(line.words().last() else "") })
 }
 
+// A table that's no bits wide isn't listed.
+fn word_in(printout: Str, table: Str, address: Int) -> Text {
+  words = listed(printout, table)
+  if words.is_empty() { "" } else { words[address] }
+}
+
 fn number_at(word: Str, range: Str) -> Int {
   ends = range.split('-').map(end => end.to_int() else panic("a range has numbers"))
   bits = word[word.size - 1 - ends[ends.size - 1]..word.size - ends[0]]
@@ -18,9 +25,9 @@ fn number_at(word: Str, range: Str) -> Int {
 
 // Returns the names of a row's signals and of its step, and its target.
 fn read_row(printout: Str, address: Int) -> List<Text> {
-  var word = listed(printout, "first")[address], pointer = 0, found = List<Text>()
+  var word = word_in(printout, "first", address), pointer = 0, found = List<Text>()
   for line in printout.lines() {
-    if line.starts_with("Second table") { word = listed(printout, "second")[pointer] }
+    if line.starts_with("Second table") { word = word_in(printout, "second", pointer) }
     words = line.words().list()
     ["bit" | "bits" | "no", range, kind, ..] = words else continue
     value = if range == "bits" { 0 } else { number_at(word, range) }
@@ -88,4 +95,97 @@ test "so does the printout of random microcode" (seed: u32) {
   }
 
   check_printout(text + "instruction last 2: -> r0")
+}
+
+fn digits(number: Int) -> Int {
+  if number == 0 { 0 } else { number.to_radix(2, 1).size }
+}
+
+// Returns a row in the words that `read_row` uses.
+fn written_row(row: blueprints.Row) -> List<Text> {
+  successor: List<Text> = match row.arrow {
+    :next => ["next", "target 0"]
+    :dispatch => ["dispatch", "target 0"]
+    :goto(target) => ["goto", "target {target}"]
+    :branch(target, condition) => ["if({condition})", "target {target}"]
+  }
+
+  (row.signals + successor).sorted()
+}
+
+// The steps are next, goto, dispatch, and then one for each condition.
+fn successor_width(blueprint: Blueprint) -> Int {
+  var last_step = 0, last_target = 0, conditions = Set<Text>()
+  for row in blueprint.rows {
+    if row.arrow is :goto(target) | :branch(target, _) { last_target = max(last_target, target) }
+    if row.arrow is :branch(_, condition) { conditions.add(condition) }
+    last_step = max(last_step, match row.arrow {
+      :next => 0
+      :goto(_) => 1
+      :dispatch => 2
+      :branch(_, _) => 2 + conditions.size
+    })
+  }
+
+  digits(last_step) + digits(last_target)
+}
+
+// Returns what each code of each field turns on.
+fn printed_fields(printout: Str) -> List<List<Text>> {
+  printout.lines()
+    .filter(line => line.words().get(2) == "field")
+    .map(line => line.words().filter_map(word => word.cut('=').1.map(name => Text(name))))
+}
+
+// Returns the size on a version's line, if it has one. That has to be the sum of its tables.
+fn printed_size(printout: Str, version: Str) -> Int? {
+  line = try printout.lines().first_where(each => each.starts_with(version))
+  numbers = line.replace(",", "").words().filter_map(word => word.to_int())
+  size = numbers.last() else panic("a version has a size")
+  expect numbers[..numbers.size - 1].chunks(2).list().sum(table => table[0] * table[1]) == size
+  size
+}
+
+// Nothing that's expected here comes from the reader or from the store.
+test "the printout keeps every rule for the machine that was written" (seed: u32) {
+  var rng = random.new(seed)
+  blueprint = Blueprint.random(edit rng)
+  loaded = machine.parse(blueprint.text(edit rng))
+  packed = store.pack(loaded.microcode)
+  printout = layout(loaded, packed) + sizes(loaded, packed) + contents(packed)
+
+  for address, row in blueprint.rows { expect read_row(printout, address) == written_row(row) }
+  first_rows = blueprint.dispatch_table()
+  for opcode, address in first_rows {
+    expect "0{word_in(printout, "dispatch", opcode)}".parse_digits(2) == address
+  }
+
+  fields = printed_fields(printout)
+  for row in blueprint.rows {
+    expect fields.all(field => field.count(name => row.signals.has(name)) <= 1)
+  }
+
+  unused = blueprint.signals
+    .map(signal => signal.name)
+    .filter(name => not blueprint.rows.any(row => row.signals.has(name)))
+  expect printout.lines().filter_map(line => line.strip_prefix("Never on: ")).join("")
+    == unused.join(" ")
+
+  row_count = blueprint.rows.size
+  others =
+    row_count * successor_width(blueprint) + first_rows.size * digits(first_rows.max() else 0)
+  wide = row_count * blueprint.signals.size + others
+  one_level = row_count * fields.sum(field => digits(field.size - 1)) + others
+  expect printed_size(printout, "wide") == wide and printed_size(printout, "one level") == one_level
+
+  bought = ["first", "second", "dispatch"].sum(table => listed(printout, table).join("").size)
+  if printout.contains("Second table") {
+    expect printed_size(printout, "two levels") == bought and bought < one_level
+  } else {
+    expect printed_size(printout, "two levels") is none and bought == one_level
+  }
+
+  expect bought <= wide
+  percent = (100.0 * F64(wide - bought) / F64(wide)).to_fixed(1)
+  expect printout.replace(",", "").contains("Saved {wide - bought} of {wide} bits ({percent}%).")
 }
