@@ -54,7 +54,11 @@ pub type Datapath {
 pub fn Datapath.new() -> Datapath { Datapath {} }
 
 // Returns the largest number that fits in this many bits.
-pub inline fn all_ones(width: Bits) -> u64 { u64.max_value() >> (64 - width) }
+pub inline fn all_ones(width: Bits) -> u64 {
+  claim result == (1 << width) - 1
+
+  u64.max_value() >> (64 - width)
+}
 
 // Reads the name of something that's being declared.
 pub fn read_new_name(edit line: Line) -> Text {

@@ -5,8 +5,8 @@
 import bitset { BitSet }
 import ./datapath { Datapath, Expression, Operand, Operator, all_ones }
 import ./machine { Machine }
-import ./microcode { Microcode, Successor }
-import ./store { Store }
+import ./microcode { Microcode, Row, Successor }
+import ./store { Store, is_same_row }
 
 // All that the emulator can ask of a control store.
 pub trait Control {
@@ -17,6 +17,8 @@ pub trait Control {
 
 pub Microcode is Control {
   fn read_row(self, address: Size, edit signals: BitSet) -> Successor {
+    claim is_same_row(Row { signals, successor: result }, @rows[address])
+
     signals.clear()
     signals.add_all(@rows[address].signals)
     @rows[address].successor
@@ -27,10 +29,18 @@ pub Microcode is Control {
 
 pub Store is Control {
   fn read_row(self, address: Size, edit signals: BitSet) -> Successor {
+    claim every row: Row {
+      not @has_row(address, row) or is_same_row(Row { signals, successor: result }, row)
+    }
+
     @fetch(address, edit signals)
   }
 
-  fn first_row(self, opcode: Size) -> Size { @dispatch.word(opcode) }
+  fn first_row(self, opcode: Size) -> Size {
+    claim every table: List<Size> { not @dispatch.lists(table) or table.get(opcode) == result }
+
+    @dispatch.word(opcode)
+  }
 }
 
 // The whole state of a machine. `values` has one for each part.
@@ -169,6 +179,20 @@ inline fn State.operand(self, operand: Operand) -> u64 {
 
 // Arithmetic wraps at 64 bits, and whatever receives the result keeps its low bits.
 inline fn apply(operator: Operator, a: u64, b: u64) -> u64 {
+  claim never panics
+  claim match operator {
+    :add => result == (a + b) % (1 << 64)
+    :subtract => result == ((1 << 64) + a - b) % (1 << 64)
+    :bit_and => every k in 0..64 { has_bit(result, k) == (has_bit(a, k) and has_bit(b, k)) }
+    :bit_or => every k in 0..64 { has_bit(result, k) == (has_bit(a, k) or has_bit(b, k)) }
+    :bit_xor => every k in 0..64 { has_bit(result, k) == (has_bit(a, k) != has_bit(b, k)) }
+    :shift_up => every k in 0..64 { has_bit(result, k) == (b <= k and has_bit(a, k - Int(b))) }
+    :shift_down => every k in 0..64 { has_bit(result, k) == (b < 64 and has_bit(a, k + Int(b))) }
+    :equal => result == Int(a == b)
+    :unequal => result == Int(a != b)
+    :less => result == Int(a < b)
+  }
+
   match operator {
     :add => a +% b
     :subtract => a -% b

@@ -42,6 +42,8 @@ fn print(text: Str) {
 
 // Returns true if every program passed.
 fn run(options: Options) -> Bool {
+  claim before load(_, _) { print never called }
+
   loaded = load(options.machine, machine.parse)
   programs = options.programs.map(file => load(file, text => program.assemble(text, loaded)))
 

@@ -37,6 +37,7 @@ pub fn pack(wide: Microcode) -> Store {
   proved require wide.is_valid()
   claim never panics
   claim terminates
+  claim result.stands_for(wide)
   claim result.first.word_count == wide.rows.size
   claim every address, row in wide.rows { is_same_row(result.expand(address), row) }
   claim every opcode, address in wide.dispatch_table { result.dispatch.word(opcode) == address }
@@ -71,7 +72,7 @@ pub fn pack(wide: Microcode) -> Store {
   packed
 }
 
-spec fn is_same_row(a: Row, b: Row) -> Bool {
+pub spec fn is_same_row(a: Row, b: Row) -> Bool {
   a.successor == b.successor
     and every signal: Int { a.signals.has(signal) == b.signals.has(signal) }
 }
