@@ -1,5 +1,6 @@
 // The parts of a machine that its signals switch, and the lines of its file that declare them.
 import bitset { BitSet }
+import ./microcode { are_below }
 import ./source { Line }
 
 const max_memory_size = 1 << 24
@@ -50,6 +51,35 @@ pub type Datapath {
 }
   claim every _, number in @part_numbers { number < @parts.size }
   claim every _, number in @signal_numbers { number < @signals.size }
+
+  // Whatever a wire or a signal names has been declared.
+  claim every part in @parts {
+    part.kind is not :wire(value) or value.is_within(@parts.size, @memory is not none)
+  }
+  claim every signal in @signals {
+    every transfer in signal.transfers { transfer.is_within(@parts.size, @memory is not none) }
+  }
+
+spec fn Operand.is_within(self, part_count: Int, has_memory: Bool) -> Bool {
+  match self {
+    :constant(_) => true
+    :part(part) => part < part_count
+    :cell(part) => part < part_count and has_memory
+  }
+}
+
+pub spec fn Expression.is_within(self, part_count: Int, has_memory: Bool) -> Bool {
+  @first.is_within(part_count, has_memory)
+    and every term in @rest { term.1.is_within(part_count, has_memory) }
+}
+
+pub spec fn Transfer.is_within(self, part_count: Int, has_memory: Bool) -> Bool {
+  @value.is_within(part_count, has_memory) and match @to {
+    :part(part) => part < part_count
+    :cell(part) => part < part_count and has_memory
+    :printer => true
+  }
+}
 
 pub fn Datapath.new() -> Datapath { Datapath {} }
 
@@ -103,6 +133,8 @@ fn Datapath.read_new_part(self, edit line: Line, take kind: Kind) -> Part {
 fn read_width(edit line: Line) -> Bits { Int(line.number_in(1, 64, "a width")) }
 
 fn Datapath.add_part(edit self, take part: Part) {
+  proved require part.kind is not :wire(value) or value.is_within(@parts.size, @memory is not none)
+
   @part_numbers[part.name] = @parts.size
   @parts.push(part)
 }
@@ -138,6 +170,8 @@ fn Datapath.add_signal(edit self, edit line: Line) {
 }
 
 fn Datapath.read_transfer(self, edit line: Line) -> Transfer {
+  claim if succeeds { result.is_within(@parts.size, @memory is not none) }
+
   if line.eat("print") {
     return Transfer { to: :printer, value: @read_expression(edit line) }
   }
@@ -156,6 +190,9 @@ fn Datapath.read_transfer(self, edit line: Line) -> Transfer {
 
 // Buses and wires settle in the order that they're declared, which rules out loops among them.
 fn Datapath.check_driver(self, driven: Size, value: Expression, line: Line) {
+  proved require driven < @parts.size, value.is_within(@parts.size, @memory is not none)
+  claim never panics
+
   part = @parts[driven]
   if part.kind is :register { return }
   if part.kind is :wire(_) {
@@ -171,6 +208,8 @@ fn Datapath.check_driver(self, driven: Size, value: Expression, line: Line) {
 }
 
 fn Datapath.read_expression(self, edit line: Line) -> Expression {
+  claim if succeeds { result.is_within(@parts.size, @memory is not none) }
+
   var expression = Expression { first: @read_operand(edit line) }
   while Operator.all.first_where(each => line.peek() == each.symbol) is some(operator) {
     if expression.rest.first() is some((first, _)) and (first != operator or not first.can_repeat) {
@@ -217,6 +256,9 @@ pub fn Datapath.read_signal(self, edit line: Line) -> Size {
 // Fails if these signals would set the same thing twice in one cycle. In hardware that's a short
 // circuit, and here the result would depend on their order.
 pub fn Datapath.check_destinations(self, signals: BitSet, line: Line) {
+  proved require are_below(signals, @signals.size)
+  claim never panics
+
   var setters = Map<Str, Str>()
   for number in signals.iter() {
     signal = @signals[number]

@@ -38,6 +38,8 @@ pub type Machine {
   }
 
 pub fn parse(text: Str) -> Machine fails Mistake {
+  claim never panics
+
   var reader = Reader {}, lines = source.lines(text)
   for edit line in lines {
     if not reader.datapath.declare(edit line) { reader.read_microcode(edit line) }
@@ -67,7 +69,17 @@ type Reader {
   }
   claim every _, label in @labels { label.address <= @drafts.size }
   claim every part in @conditions { part < @datapath.parts.size }
-  claim if @dispatch is some(dispatch) { dispatch.part < @datapath.parts.size }
+  claim if @dispatch is some(dispatch) {
+    dispatch.part < @datapath.parts.size
+      and @datapath.parts[dispatch.part].width <= max_opcode_width
+  }
+
+  // Each instruction has an opcode that fits, and a label.
+  claim every opcode, name in @instructions {
+    @labels.has(name)
+      and @dispatch is some(dispatch)
+      and opcode < 1 << @datapath.parts[dispatch.part].width
+  }
 
 // What an arrow depends on has been read.
 spec fn can_follow(arrow: Arrow, condition_count: Int, has_dispatch: Bool) -> Bool {

@@ -9,6 +9,13 @@ pub data Program { words: List<u64>, expected: List<u64>? }
 type Item = number(u64) | name(Text)
 
 pub fn assemble(text: Str, machine: Machine) -> Program fails Mistake {
+  claim never panics
+  claim if succeeds and not result.words.is_empty() {
+    machine.datapath.memory is some(memory)
+      and result.words.size <= memory.size
+      and every word in result.words { word < 1 << memory.width }
+  }
+
   var names = copy machine.opcodes, items = List<(Item, Size)>(), lines = source.lines(text)
   var expected: List<u64>? = none
   for edit line in lines {

@@ -8,6 +8,7 @@ pub data Mistake { line: Size, message: Text }
 
 // A line that isn't blank, and how many of its tokens have been read.
 pub type Line { pub readonly number: Size, tokens: List<Str>, at: Size = 0 }
+  claim @at <= @tokens.size and every token in @tokens { token.size > 0 }
 
 pub fn lines(text: Str) -> List<Line> {
   var found = List<Line>()
@@ -21,6 +22,11 @@ pub fn lines(text: Str) -> List<Line> {
 
 // A token is a word, one of the pairs, or any other printable character.
 fn tokenize(code: Str, line: Size) -> List<Str> {
+  claim never panics
+  claim if succeeds {
+    every token in result { token.size > 0 }
+  }
+
   if not code.bytes.all(c => c is '\t' | ' '..='~') {
     fail Mistake { line, message: "only a comment may have characters that aren't printable ASCII" }
   }
