@@ -40,7 +40,7 @@ pub data Expression { first: Operand, rest: List<(Operator, Operand)> = [] }
 pub type Destination = part(Size) | cell(Size) | printer
 pub data Transfer { to: Destination, value: Expression }
 pub data Signal { name: Text, transfers: List<Transfer> = [], halts: Bool = false }
-pub data Memory { size: Size, width: Bits }
+pub data Memory { size: Size, width: Bits } where size > 0
 
 pub type Datapath {
   pub readonly parts: List<Part> = [],

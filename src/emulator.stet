@@ -5,18 +5,23 @@
 import bitset { BitSet }
 import ./datapath { Datapath, Expression, Operand, Operator, all_ones }
 import ./machine { Machine }
-import ./microcode { Microcode, Row, Successor }
+import ./microcode { Microcode, Row, Successor, are_below }
 import ./store { Store, is_same_row }
 
 // All that the emulator can ask of a control store.
 pub trait Control {
+  // It has just these rows, and this dispatch table.
+  spec holds(self, wide: Microcode) -> Bool
+
   // Overwrites `signals` with those of a row, and returns its successor.
   read_row(self, address: Size, edit signals: BitSet) -> Successor
   first_row(self, opcode: Size) -> Size
 }
 
 pub Microcode is Control {
-  fn read_row(self, address: Size, edit signals: BitSet) -> Successor {
+  spec fn holds(self, wide: Microcode) -> Bool { identical(self, wide) }
+
+  inline fn read_row(self, address: Size, edit signals: BitSet) -> Successor {
     claim is_same_row(Row { signals, successor: result }, @rows[address])
 
     signals.clear()
@@ -28,7 +33,9 @@ pub Microcode is Control {
 }
 
 pub Store is Control {
-  fn read_row(self, address: Size, edit signals: BitSet) -> Successor {
+  spec fn holds(self, wide: Microcode) -> Bool { @stands_for(wide) }
+
+  inline fn read_row(self, address: Size, edit signals: BitSet) -> Successor {
     claim every row: Row {
       not @has_row(address, row) or is_same_row(Row { signals, successor: result }, row)
     }
@@ -36,7 +43,7 @@ pub Store is Control {
     @fetch(address, edit signals)
   }
 
-  fn first_row(self, opcode: Size) -> Size {
+  inline fn first_row(self, opcode: Size) -> Size {
     claim every table: List<Size> { not @dispatch.lists(table) or table.get(opcode) == result }
 
     @dispatch.word(opcode)
@@ -48,13 +55,24 @@ pub data State {
   values: List<u64>,
   memory: List<u64>,
   row: Size = 0,
-  cycles: Size = 0,
+  cycles: Int = 0,
   printed: List<u64> = [],
   has_halted: Bool = false,
 }
 
+// It has a value for each part that fits the part's width, and a word for each address.
+spec fn State.suits(self, datapath: Datapath) -> Bool {
+  @values.size == datapath.parts.size
+    and (every number, value in @values { value < 1 << datapath.parts[number].width })
+    and @memory.size == (datapath.memory?.size else 0)
+}
+
 // Starts at the first row, with the program at address 0 and zeros everywhere else.
 pub fn run<C: Control>(machine: Machine, control: C, program: [u64], max_cycles: Int) -> State {
+  proved require control.holds(machine.microcode),
+    program.size <= (machine.datapath.memory?.size else 0)
+  claim never panics
+
   memory_size = machine.datapath.memory?.size else 0
   var state = State {
     values: List.filled(machine.datapath.parts.size, u64(0)),
@@ -64,7 +82,11 @@ pub fn run<C: Control>(machine: Machine, control: C, program: [u64], max_cycles:
   state.memory[..program.size].copy_from(program)
   var cycle = Cycle.new(machine.datapath), signals = BitSet.new()
   while not state.has_halted and state.cycles < max_cycles {
+    invariant state.row < machine.microcode.rows.size and state.suits(machine.datapath)
+    invariant identical(cycle.datapath, machine.datapath) and cycle.writes.is_empty()
+
     successor = control.read_row(state.row, edit signals)
+    prove is_same_row(Row { signals, successor }, machine.microcode.rows[state.row])
     cycle.settle(signals, edit state)
     state.row = match successor {
       :next => state.row + 1
@@ -93,6 +115,18 @@ type Cycle {
   drivers: List<(Size, Size)?>,  // For each bus, the signal and the transfer that drive it.
   writes: List<(Write, u64)> = [],
 }
+  claim @drivers.size == @datapath.parts.size and every net in @nets { net < @datapath.parts.size }
+  claim every driver in @drivers {
+    driver is not some((signal, index))
+      or (signal < @datapath.signals.size and index < @datapath.signals[signal].transfers.size)
+  }
+  claim every write in @writes {
+    match write.0 {
+      :register(part) => part < @datapath.parts.size
+      :cell(address) => address < (@datapath.memory?.size else 0)
+      :printer => true
+    }
+  }
 
 type Write = register(Size) | cell(Size) | printer
 
@@ -107,6 +141,10 @@ fn Cycle.new(datapath: Datapath) -> Cycle {
 
 // Works out the buses and wires, and then what the clock will write.
 fn Cycle.settle(edit self, signals: BitSet, edit state: State) {
+  proved require are_below(signals, @datapath.signals.size), state.suits(@datapath)
+  claim never panics
+  claim state.suits(@datapath) and state.cycles == old state.cycles
+
   datapath = @datapath
   for signal in signals.iter() {
     for index, transfer in datapath.signals[signal].transfers {
@@ -145,7 +183,13 @@ fn Cycle.settle(edit self, signals: BitSet, edit state: State) {
 }
 
 fn Cycle.clock(edit self, edit state: State) {
+  proved require state.suits(@datapath), state.cycles < Int.max_value()
+  claim never panics
+  claim state.suits(@datapath)
+
   for (write, value) in @writes {
+    invariant state.suits(@datapath)
+
     match write {
       :register(part) => state.values[part] = value & all_ones(@datapath.parts[part].width)
       :cell(address) => {

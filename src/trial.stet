@@ -10,6 +10,10 @@ const shown_if_stuck = 20
 pub data Trial { wide: State, packed: State, expected: List<u64>? }
 
 pub fn run(machine: Machine, store: Store, program: Program, max_cycles: Int) -> Trial {
+  require program.words.size <= (machine.datapath.memory?.size else 0)
+  proved require store.stands_for(machine.microcode)
+  claim never panics
+
   Trial {
     wide: emulator.run(machine, machine.microcode, program.words, max_cycles),
     packed: emulator.run(machine, store, program.words, max_cycles),
