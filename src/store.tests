@@ -87,3 +87,14 @@ test "the check notices any flipped bit" {
   table.put(address, bit, 1 - table.get(address, bit))
   expect not packed.expands_to(wide)
 }
+
+test "the widest successors and first rows are kept whole" {
+  largest = 1 << 56
+  var wide = lettered("a b ab")
+  wide.rows[0].successor = :goto(largest)
+  wide.rows[1].successor = :branch(largest - 3, largest - 1)
+  wide.dispatch_table = [largest, 0, largest - 1]
+  packed = pack(wide)
+  expect [0, 1, 2].map(at => packed.expand(at).successor) == wide.rows.map(row => row.successor)
+  expect packed.dispatch.word(0) == largest and packed.dispatch.word(2) == largest - 1
+}

@@ -7,3 +7,16 @@ test "a store that was packed from other microcode is caught" {
   expect run(right, store.pack(right.microcode), empty, 9).verdict() == :passed
   expect run(right, store.pack(wrong.microcode), empty, 9).verdict() == :differs
 }
+
+test "the report says which version did what" {
+  signals = "signal show: print 7\nsignal stop: halt\n"
+  right = machine.parse(signals + "top: stop -> top")
+  wrong = machine.parse(signals + "top: show\nstop -> top")
+  outcome = run(right, store.pack(wrong.microcode), Program { words: [], expected: [] }, 9)
+  expect outcome.report("p") == """
+    p: FAILED, as the two versions ended in different states
+      wide    halted after 1 cycle, and printed nothing
+      packed  halted after 2 cycles, and printed 7
+
+    """
+}

@@ -28,6 +28,18 @@ printf 'top: jmp top\n' > endless
 expect_exit 1 "$PROGRAM" "$examples/campus8.machine" endless
 expect_text out 'still running after 10,000,000 cycles'
 
+# The searches run on several threads, but the same file always gives the same layout.
+expect_exit 0 "$PROGRAM" "$examples/campus8.machine" --tables
+mv out first_run
+expect_exit 0 "$PROGRAM" "$examples/campus8.machine" --tables
+cmp out first_run
+
+# A layout that's cut short mustn't look like a success.
+if [ -w /dev/full ]; then
+  expect_exit 3 sh -c '"$@" > /dev/full' sh "$PROGRAM" "$examples/campus8.machine"
+  expect_text err 'the output is incomplete'
+fi
+
 expect_exit 2 "$PROGRAM" missing
 expect_text err 'no such file or folder'
 
