@@ -188,8 +188,6 @@ fn Cycle.clock(edit self, edit state: State) {
   claim state.suits(@datapath)
 
   for (write, value) in @writes {
-    invariant state.suits(@datapath)
-
     match write {
       :register(part) => state.values[part] = value & all_ones(@datapath.parts[part].width)
       :cell(address) => {

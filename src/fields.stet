@@ -61,8 +61,6 @@ pub spec fn total_digits(fields: [Field]) -> Int { fields.sum(field => field.dig
 pub proof fn grouping_is_no_wider(fields: [Field], wide: Microcode) {
   require is_grouping(fields, wide)
   claim 0 <= total_digits(fields) <= wide.signal_count
-
-  sum_le(fields, field => field.digit_count(), field => Int(field.signals.size))
 }
 
 pub fn width_of(signal_count: Size, has_idle_code: Bool) -> Width {

@@ -119,7 +119,12 @@ fn Graph.of(wide: Microcode) -> Graph {
 
   use_counts = wide.use_counts()
   all_signals = List<Size>.filled_by(wide.signal_count, signal => signal)
+
+  // A signal's count is above 0 just when some row uses it.
+  prove every signal, count in use_counts { (count > 0) == wide.uses(signal) }
   signals = all_signals.filter(signal => use_counts[signal] > 0)
+  prove signals == all_signals.filter(signal => wide.uses(signal))
+  prove all_signals == range_list(0, wide.signal_count)
   slopes = List.filled_by(wide.signal_count + 2, size => F64(size + 1).log2())
   Graph { signals, clashes, use_counts, row_count: wide.rows.size, slopes }
 }
@@ -201,7 +206,6 @@ fn anneal(graph: Graph, seed: Int) -> Plan {
   order = graph.signals.sorted_by(signal => -graph.clashes[signal].count())
   prove order.all_distinct(signal => signal)
   for at, signal in order {
-    invariant identical(search.graph, graph)
     invariant every other, group in search.plan.group_of {
       (group is not none) == order[..at].has(other)
     }
@@ -213,7 +217,6 @@ fn anneal(graph: Graph, seed: Int) -> Plan {
   affordable_moves = max_group_visits / max(search.groups.size, 1)
   move_count = min(moves_per_signal * graph.signals.size, affordable_moves)
   for move in 0..move_count {
-    invariant identical(search.graph, graph)
     invariant is_solution(search.plan.group_of, graph) and is_solution(best.group_of, graph)
 
     signal = graph.signals[rng.below(graph.signals.size)]
@@ -332,7 +335,6 @@ fn Search.join(edit self, signal: Size, index: Size) {
     digits_at_most(group.size + Int(group.use_count < @graph.row_count) - 1, 57)
   }
 
-  proof sum_bounds(@groups, group => @graph.digits_of(group.size, group.use_count), 0, 57)
   if index == @groups.size { @groups.push(Group.empty(@graph)) }
   (width, energy) = @graph.rise(signal, @groups[index])
   @plan.width += width
@@ -363,8 +365,6 @@ fn Search.cheapest_group(self, signal: Size) -> Size {
 
   var cheapest = @groups.size, least = F64.infinity()
   for index, group in @groups {
-    invariant cheapest <= @groups.size and @can_join(signal, cheapest)
-
     if group.members.has_any(@graph.clashes[signal]) { continue }
     (_, energy) = @graph.rise(signal, group)
     if energy < least { (cheapest, least) = (index, energy) }
@@ -411,7 +411,6 @@ inline fn list_shared(members: BitSet, others: BitSet, edit shared: List<Size>) 
   shared.clear()
   var start = 0
   while members.first_from(start) is some(member) {
-    invariant start >= 0 and shared.all_distinct(signal => signal)
     invariant every signal: Size {
       shared.has(signal) == (signal < start and members.has(signal) and others.has(signal))
     }
@@ -437,7 +436,6 @@ inline fn Search.evict(edit self) {
   }
 
   for i in 0..@evicted.size {
-    invariant @groups.size == old @groups.size
     invariant every signal, group in @plan.group_of {
       group == if @evicted[..i].has(signal) { none } else { (old @plan.group_of)[signal] }
     }
@@ -454,18 +452,7 @@ inline fn Search.rehouse_evicted(edit self) {
     if @evicted.has(signal) { group is not none } else { group == (old @plan.group_of)[signal] }
   }
 
-  for i in 0..@evicted.size {
-    invariant @groups.size >= old @groups.size
-    invariant every signal, group in @plan.group_of {
-      if @evicted[..i].has(signal) {
-        group is not none
-      } else {
-        group == (old @plan.group_of)[signal]
-      }
-    }
-
-    @join(@evicted[i], @cheapest_group(@evicted[i]))
-  }
+  for i in 0..@evicted.size { @join(@evicted[i], @cheapest_group(@evicted[i])) }
 }
 
 inline fn Search.return_evicted(edit self, to: Size) {
@@ -482,7 +469,6 @@ inline fn Search.return_evicted(edit self, to: Size) {
   }
 
   for i in 0..@evicted.size {
-    invariant @groups.size >= old @groups.size
     invariant every signal, group in @plan.group_of {
       group == if @evicted[..i].has(signal) { some(to) } else { (old @plan.group_of)[signal] }
     }

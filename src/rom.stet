@@ -148,6 +148,7 @@ pub fn Rom.put(edit self, address: Size, slot: Slot, value: Size) {
       }
     }
   } by {
+    // Words don't overlap, so the other slot has none of the bits that were written.
     prove if other < address { (other + 1) * @word_width <= address * @word_width }
     prove if other > address { (address + 1) * @word_width <= other * @word_width }
     spec start = other * @word_width + place.offset

@@ -223,6 +223,5 @@ inline fn first_place(hash: u64, place_count: Size) -> Size {
 
   mixed = hash *% 0x9e37_79b9_7f4a_7c15
   prove Int(mixed) * place_count < (1 << 64) * place_count
-  prove pow256(8) == 1 << 64
   Int(mixed.mul_high(u64(place_count)))
 }

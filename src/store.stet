@@ -58,12 +58,8 @@ pub fn pack(wide: Microcode) -> Store {
   proof grouping_is_no_wider(fields, wide)
   prove wide.size_with(total_digits(fields)) <= wide.size_with(wide.signal_count)
   columns = columns_of(wide, fields)
-  prove total_width(columns) <= wide.signal_count + 114
-  prove wide.rows.size * (total_width(columns) + 57) <= 1 << 55
   is_moved = sharing.choose_columns(columns, fields.size, wide.rows.size)
   var packed = Store.new(wide, fields, columns, is_moved)
-  prove packed.first.word_count * packed.one_level_width() <= 1 << 55
-  prove packed.dispatch.word_count * packed.dispatch.word_width <= 57 << 48
   if packed.bit_count() >= packed.one_level_bit_count() {
     packed = Store.new(wide, fields, columns, List.filled(columns.size, false))
   }
@@ -246,8 +242,6 @@ fn Tables.of(columns: [Column], is_moved: [Bool], row_count: Size) -> Tables {
   var second = Rom.new(shared.words.size, layout.second_width)
   first.put_column(pointer, shared.pointers)
   for index, column in columns {
-    invariant first.word_count == row_count and first.word_width == pointer.end()
-    invariant second.word_count == shared.words.size and second.word_width == layout.second_width
     invariant every address, value in shared.pointers { first.number(address, pointer) == value }
     invariant every done in 0..index {
       is_moved[done] or every address, value in columns[done].values {
@@ -319,7 +313,6 @@ fn lay_out(columns: [Column], is_moved: [Bool]) -> Layout {
     invariant layout.first_width + layout.second_width
       == total_width(columns[..index])
       <= 57 * index
-    invariant layout.places.sum(place => Int(place.slot.width)) == total_width(columns[..index])
 
     if is_moved[index] {
       layout.places.push(Place {
@@ -372,11 +365,6 @@ pub fn Store.fetch(self, address: Size, edit signals: BitSet) -> Successor {
   pointer = @first.get(address, @pointer)
   signals.clear()
   for index, field in @fields {
-    invariant every signal: Int {
-      signals.has(signal)
-        == any done in 0..index { @fields[done].turns_on(@number(done, address), signal) }
-    }
-
     if field.decode(@column(index, address, pointer)) is some(signal) { signals.add(signal) }
   }
 

@@ -34,7 +34,6 @@ proof fn one_more_member(fewer: BitSet, more: BitSet, signal: Int, use_counts: [
     == signals.sum(each => uses_in(fewer, use_counts, each)) + use_counts[signal]
   claim signals.sum(each => uses_in(fewer, use_counts, each)) >= 0
 
-  count_differs_at(signals, signal, each => more.has(each), each => fewer.has(each))
   sum_differs_at(
     signals,
     signal,
