@@ -94,7 +94,9 @@ fn Blueprint.formula(self, sources: [Part], edit rng: Rng) -> Formula {
   term_count = rng.between(1, if "+-&|^".contains(symbol) { 4 } else { 2 })
   terms = List<Term>.filled_by(term_count, _ => {
     if sources.is_empty() or rng.chance(0.4) {
-      return :number(pick([0, 1, 2, 3, 63, 64, 65, u64.max_value(), rng.next()], edit rng))
+      return :number(
+        pick([0, 1, 2, 3, 63, 64, 65, 1 << 32, 1 << 63, u64.max_value(), rng.next()], edit rng)
+      )
     }
 
     name = pick(sources, edit rng).name

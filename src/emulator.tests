@@ -96,13 +96,28 @@ test "random programs do the same on both versions of the example" {
 
 // Returns a state in the model's terms.
 fn as_model(state: State, loaded: Machine) -> Model {
-  var registers = Map<Text, u64>()
-  for number, part in loaded.datapath.parts {
-    if part.kind is :register { registers[part.name] = state.values[number] }
-  }
+  var values = Map<Text, u64>()
+  for number, part in loaded.datapath.parts { values[part.name] = state.values[number] }
 
   State { memory, row, cycles, printed, has_halted, .. } = state
-  Model { registers, memory, row, cycles, printed, has_halted }
+  Model { values, memory, row, cycles, printed, has_halted }
+}
+
+fn check_against_model<C: Control>(
+  blueprint: Blueprint,
+  loaded: Machine,
+  control: C,
+  edit rng: random.Rng,
+) {
+  program = List.filled_by(
+    rng.between(0, blueprint.memory_size),
+    _ => cut(rng.next(), blueprint.memory_width),
+  )
+
+  for max_cycles in [1, 2, 3, 5, 8, 30] {
+    expect as_model(run(loaded, control, program, max_cycles), loaded)
+      == Model.run(blueprint, program, max_cycles)
+  }
 }
 
 test "both versions of a random machine do what a plain model of it does" (seed: u32) {
@@ -110,15 +125,17 @@ test "both versions of a random machine do what a plain model of it does" (seed:
   for _ in 0..5 {
     blueprint = Blueprint.random(edit rng)
     loaded = machine.parse(blueprint.text(edit rng))
-    packed = store.pack(loaded.microcode)
-    program = List.filled_by(
-      rng.between(0, blueprint.memory_size),
-      _ => cut(rng.next(), blueprint.memory_width),
-    )
-    for max_cycles in [1, 2, 5, 40] {
-      expected = Model.run(blueprint, program, max_cycles)
-      expect as_model(run(loaded, loaded.microcode, program, max_cycles), loaded) == expected
-      expect as_model(run(loaded, packed, program, max_cycles), loaded) == expected
-    }
+    check_against_model(blueprint, loaded, loaded.microcode, edit rng)
+    check_against_model(blueprint, loaded, store.pack(loaded.microcode), edit rng)
+  }
+}
+
+// Packing takes most of that test's time, and some slips only show on one machine in hundreds.
+test "so do the wide versions of thousands more" {
+  var rng = random.new(each(0..30))
+  for _ in 0..100 {
+    blueprint = Blueprint.random(edit rng)
+    loaded = machine.parse(blueprint.text(edit rng))
+    check_against_model(blueprint, loaded, loaded.microcode, edit rng)
   }
 }

@@ -5,8 +5,9 @@ import ./blueprints { Action, Blueprint, Formula, Term }
 
 const two_to_the_64: i128 = 18_446_744_073_709_551_616
 
+// `values` has each register's, and what each bus and wire had in the last cycle.
 pub data Model {
-  registers: Map<Text, u64>,
+  values: Map<Text, u64>,
   memory: List<u64>,
   row: Int = 0,
   cycles: Int = 0,
@@ -14,18 +15,12 @@ pub data Model {
   has_halted: Bool = false,
 }
 
-pub fn Model.start(machine: Blueprint, program: [u64]) -> Model {
-  Model {
-    registers: Map.of(
-      machine.parts.filter(part => part.kind is :register),
-      part => (part.name, u64(0)),
-    ),
+pub fn Model.run(machine: Blueprint, program: [u64], max_cycles: Int) -> Model {
+  var model = Model {
+    values: Map.of(machine.parts, part => (part.name, u64(0))),
     memory: List.filled_by(machine.memory_size, address => program.get(address) else 0),
   }
-}
 
-pub fn Model.run(machine: Blueprint, program: [u64], max_cycles: Int) -> Model {
-  var model = Model.start(machine, program)
   while not model.has_halted and model.cycles < max_cycles { model = model.after_cycle(machine) }
   model
 }
@@ -35,11 +30,11 @@ fn Model.after_cycle(self, machine: Blueprint) -> Model {
   row = machine.rows[@row]
   now = Cycle { machine, model: self, actions: machine.actions_of(row.signals) }
   var next = Model { ..self, cycles: @cycles + 1 }
+  for part in machine.parts { next.values[part.name] = now.part(part.name) }
   for action in now.actions {
     match action {
       :set(name, _) if machine.part(name).kind is :bus => {}
-      :set(name, formula) =>
-        next.registers[name] = cut(now.formula(formula), machine.part(name).width)
+      :set(name, formula) => next.values[name] = cut(now.formula(formula), machine.part(name).width)
       :store(name, formula) =>
         next.memory[now.address(name)] = cut(now.formula(formula), machine.memory_width)
       :print(formula) => next.printed.push(now.formula(formula))
@@ -66,7 +61,7 @@ type Cycle { machine: read Blueprint, model: read Model, actions: List<Action> }
 fn Cycle.part(self, name: Str) -> u64 {
   part = @machine.part(name)
   match part.kind {
-    :register => @model.registers.get(name) else panic("each register has a value")
+    :register => @model.values.get(name) else panic("each register has a value")
     :wire(formula) => cut(@formula(formula), part.width)
     :bus => {
       for action in @actions {
