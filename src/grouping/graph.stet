@@ -1,0 +1,101 @@
+// Which signals clash, and what it costs to add one to a group.
+part of grouping
+
+// Two signals clash if a row uses both. `signals` leaves out those that no row uses.
+type Graph {
+  signals: List<Size>,
+  clashes: List<BitSet>,
+  use_counts: List<Size>,
+  row_count: Size,
+  slopes: List<F64>,  // The part of a group's energy that depends only on its size.
+}
+  claim @use_counts.size == @clashes.size and @slopes.size == @clashes.size + 2
+  claim @signals.all_distinct(signal => signal)
+    and every signal in @signals { signal < @clashes.size }
+  claim every count in @use_counts { count <= @row_count }
+  claim (@clashes.size + 1) * @row_count <= 1 << 56
+
+// Each of the two is known to clash with the other.
+spec fn Graph.has_clash(self, a: Int, b: Int) -> Bool {
+  0 <= a < @clashes.size and 0 <= b < @clashes.size and @clashes[a].has(b) and @clashes[b].has(a)
+}
+
+// A field's width only changes at 2, 4, 8… signals, so most moves leave it alone. The slope rewards
+// a move from a small group to a large one, which is a step toward narrowing the small one.
+fn Graph.of(wide: Microcode) -> Graph {
+  proved require wide.is_valid(), wide.is_countable()
+  claim never panics
+  claim result.clashes.size == wide.signal_count
+  claim result.signals == range_list(0, wide.signal_count).filter(signal => wide.uses(signal))
+  claim every row in wide.rows { are_recorded(row.signals, result.clashes) }
+
+  var clashes = List.filled(wide.signal_count, BitSet.new())
+  for done, row in wide.rows {
+    invariant clashes.size == wide.signal_count
+    invariant every earlier in wide.rows[..done] { are_recorded(earlier.signals, clashes) }
+
+    record_clashes(row.signals, edit clashes)
+  }
+
+  use_counts = wide.use_counts()
+  all_signals = List<Size>.filled_by(wide.signal_count, signal => signal)
+
+  // A signal's count is above 0 just when some row uses it.
+  prove every signal, count in use_counts { (count > 0) == wide.uses(signal) }
+  signals = all_signals.filter(signal => use_counts[signal] > 0)
+  prove signals == all_signals.filter(signal => wide.uses(signal))
+  prove all_signals == range_list(0, wide.signal_count)
+  slopes = List.filled_by(wide.signal_count + 2, size => F64(size + 1).log2())
+  Graph { signals, clashes, use_counts, row_count: wide.rows.size, slopes }
+}
+
+// Each of these signals is listed as clashing with all of them.
+spec fn are_recorded(signals: BitSet, clashes: [BitSet]) -> Bool {
+  every a, clashing in clashes {
+    not signals.has(a) or every b: Int { not signals.has(b) or clashing.has(b) }
+  }
+}
+
+fn record_clashes(signals: BitSet, edit clashes: [BitSet]) {
+  proved require are_below(signals, clashes.size)
+  claim never panics
+  claim every a, clashing in clashes {
+    every b: Int {
+      clashing.has(b) == ((old clashes)[a].has(b) or (signals.has(a) and signals.has(b)))
+    }
+  }
+
+  listed = signals.list()
+  for at, signal in listed {
+    invariant every a, clashing in clashes {
+      every b: Int {
+        clashing.has(b) == ((old clashes)[a].has(b) or (listed[..at].has(a) and signals.has(b)))
+      }
+    }
+
+    clashes[signal].add_all(signals)
+  }
+}
+
+inline fn Graph.field_width(self, size: Size, use_count: Size) -> Int {
+  width_of(size, use_count < @row_count)
+}
+
+// Returns how much the width and the energy rise if a signal joins a group that it isn't in.
+inline fn Graph.rise(self, signal: Size, group: Group) -> (Int, F64) {
+  proved require signal < @clashes.size, group.is_tallied(@use_counts)
+  claim never panics
+  claim result.0
+    == @digits_of(group.size + 1, group.use_count + @use_counts[signal])
+      - @digits_of(group.size, group.use_count)
+
+  proof tallies_are_bounded(group, self)
+  width = @field_width(group.size + 1, group.use_count + @use_counts[signal])
+    - @field_width(group.size, group.use_count)
+
+  (width, F64(width) + @slopes[group.size + 1] - @slopes[group.size])
+}
+
+spec fn Graph.digits_of(self, size: Int, use_count: Int) -> Int {
+  digit_count(size + Int(use_count < @row_count) - 1)
+}
