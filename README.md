@@ -70,24 +70,40 @@ leaves both versions with the same output, cycle count, registers and memory.
 
 ## What's proved, checked and tested
 
-**Checked on every run,** before anything is printed. It's proved that no packed store gets past
-these checks without meeting them, and one that didn't would stop the command.
+The proofs trust Stet's libraries, and assume that memory doesn't run out.
+
+**Proved of packing,** for the rows as they were read.
+- Every machine gets packed: packing ends, and never panics. That leaves out only a machine whose
+  wide version would take petabytes, which stops the command.
 - Every row, read back from the packed bits, has exactly its original signals and successor. Every
-  opcode has its original first row.
-- No row uses two signals of the same field.
+  opcode has its original first row. Writing a number into a table changes no other.
+- No row uses two signals of the same field. Each signal that's used has one code, and a field has a
+  code for "none" only if some row needs it.
+- The packed size is the sum of the first, second and dispatch tables, and no row depends on a bit
+  outside them.
+- The wide size is a bit for each signal and the fewest bits for a step and a target, in each row,
+  plus the dispatch table. The packed store is never larger.
+- A second level is used only if the store is then smaller than one level of the same fields. That
+  size is worked out from the rows and the fields, and is that of the store that's built otherwise.
 
-**Proved.**
-- A second level is used only if the store is then smaller than the size given for one level. That
-  this is the size of a real store is only tested.
-- The packed size is the sum of the first, second and dispatch tables. Each read checks that it
-  stays inside the words that were counted.
-- Before they're packed into bits, a field's code stands for just the one of its signals that's on,
-  a successor can be recovered from its two numbers, and a row's pointer leads to its own word.
+**Proved of reading and running.**
+- No file makes the reader or the assembler panic. In a machine that's accepted, every successor and
+  every opcode leads to a row. A program that's accepted fits in the memory.
+- Such a program runs on either version without a panic, and both versions hand the emulator the
+  same signals and successor for a row. Each operator gives the right 64-bit result.
 - A program passes exactly when both runs end in the same state, halted, with the expected output.
+- No file is read once printing has begun.
 
-**Only tested:** reading the files, the emulator, packing numbers into bits, the wide version's
-size, that packing never makes a store larger, and the printed text. One test rebuilds every row
-from the printout alone, and counts its bits against the reported size.
+**Also checked on every run,** though it's proved that these checks pass: each packed row is
+expanded and compared with its original, and each field is compared with every row.
 
-Both searches are heuristic, so a smaller layout may exist. On the small cases in the tests, each
-finds the best answer that trying everything does. 65,536 rows of 960 signals take about a second.
+**Only tested.**
+- That a file is read as what it says, and that a bad one is refused. Random machines and programs
+  are written out in varied spellings, and compared with what's read.
+- What the emulator does in a cycle, and so that both versions end in the same state. On thousands
+  of random machines, it's compared with a plain model that shares no code with it or the reader.
+- The printed text and the exit codes. For random machines, a test rebuilds every row from the
+  printout alone, and works out each size and the saving from the machine that was written.
+- How small the store gets. Both searches are heuristic, so a smaller layout may exist, even one
+  with a second level where none was used. On the small cases in the tests, each finds the best
+  answer that trying everything does. 65,536 rows of 960 signals take about a second.

@@ -33,6 +33,7 @@ pub type Store {
     <= 1 << 56
 
 pub fn pack(wide: Microcode) -> Store {
+  // This is `is_countable`, which only proofs can call.
   require (wide.rows.size + 1) * (wide.signal_count + 256) <= 1 << 55
   proved require wide.is_valid()
   claim never panics
@@ -64,6 +65,7 @@ pub fn pack(wide: Microcode) -> Store {
     packed = Store.new(wide, fields, columns, List.filled(columns.size, false))
   }
 
+  // This is proved to pass. It stays, since it's cheap and a build need not have been proved.
   if not packed.expands_to(wide) { panic("the packed store doesn't expand to the microcode") }
   packed
 }
