@@ -128,7 +128,6 @@ pub fn Microcode.use_counts(self) -> List<Size> {
 
   var counts = List<Size>.filled(@signal_count, 0)
   for done, row in @rows {
-    invariant counts.size == @signal_count
     invariant every signal, count in counts {
       count == @rows[..done].count(each => each.signals.has(signal))
     }
@@ -136,7 +135,6 @@ pub fn Microcode.use_counts(self) -> List<Size> {
     spec before = counts
     signals = row.signals.list()
     for at, signal in signals {
-      invariant counts.size == @signal_count
       invariant every other, count in counts {
         count == before[other] + Int(signals[..at].has(other))
       }

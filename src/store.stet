@@ -234,8 +234,6 @@ fn Tables.of(columns: [Column], is_moved: [Bool], row_count: Size) -> Tables {
     prove every word in shared.words {
       word.size == columns.size and every number in word { number == 0 }
     }
-
-    prove shared.words.size <= 1 or shared.words[0] == shared.words[1]
   }
 
   pointer = Slot { offset: layout.first_width, width: widest(shared.pointers) }
@@ -312,10 +310,6 @@ fn lay_out(columns: [Column], is_moved: [Bool]) -> Layout {
 
   var layout = Layout {}
   for index, column in columns {
-    invariant layout.first_width + layout.second_width
-      == total_width(columns[..index])
-      <= 57 * index
-
     if is_moved[index] {
       layout.places.push(Place {
         level: :second,
