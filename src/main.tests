@@ -46,6 +46,7 @@ fn with_tool(scene: fn()) {
     ("wrong", "out end\nexpect 1"),
     ("endless", "inc out inc out"),
     ("typo", "inc\nuot"),
+    ("returns", "# Prints 0, so it should fail.\rexpect 1\rout end\r"),
   ]
   scenarios.run(main, autostart: false, files: files.map(x => (x.0, x.1.bytes)), scene)
 }
@@ -118,6 +119,15 @@ test "a bad file ends it with 2, and says where the mistake is" with scenarios {
     expect run_command("x")
       == CommandResult { exit_code: 2, stderr: "micropack: x: no such file or folder\n" }
     expect run_command("--help").stdout.contains("usage")
+  })
+}
+
+test "a program whose lines end in CR alone isn't taken for one long comment" with scenarios {
+  with_tool(() => {
+    expect run_command("counter returns") == CommandResult {
+      exit_code: 2,
+      stderr: "micropack: returns:1: a line has to end with LF or CR LF\n",
+    }
   })
 }
 
