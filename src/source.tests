@@ -1,3 +1,6 @@
+import random
+import ./blueprints { Blueprint }
+
 test "comments and blank lines are skipped, but counted" {
   found = lines("\u{feff}# café\r\n\r\n\tloop: m[a]=b<<1->x # done\n")
   expect found.size == 1 and found[0].number == 3
@@ -6,6 +9,22 @@ test "comments and blank lines are skipped, but counted" {
 
 test "a character that could upset a terminal is refused" {
   expect lines(each("a\nb\u{1b}", "a\né")) fails Mistake { line: 2, .. }
+}
+
+// Whichever of Unicode's line breaks ends a line, an editor shows the same lines.
+test "a file is read as the lines that an editor shows, or else refused" (seed: u32) {
+  var rng = random.new(seed)
+  text = Blueprint.random(edit rng).text(edit rng)
+  written = lines(text).map(line => line.tokens.join(" "))
+  for ending in ["\r", "\u{b}", "\u{c}", "\u{85}", "\u{2028}", "\u{2029}"] {
+    var changed = ""
+    for line in text.lines() {
+      changed.add("{line}{if rng.chance(0.05) { ending } else { "\n" }}")
+    }
+
+    found = lines(changed) catch Mistake(_) { continue }
+    expect found.map(line => line.tokens.join(" ")) == written
+  }
 }
 
 fn number(text: Str) -> u64 {
