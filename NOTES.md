@@ -25,6 +25,8 @@
   "none", so a signal that's always on takes no bits either.
 - A machine is refused if a row sets the same register, bus, memory or printer twice, or if its last
   row could go on to a row below it.
+- A file is UTF-8, and its lines end with LF or CR LF. Any other break inside a line is refused,
+  even in a comment, where it could hide the next line.
 - A label alone on a line isn't a row. A row with no signals needs its arrow, as in `-> next`.
 - A row that halts still does the rest of its work. A memory address wraps around.
 - Every file is read before anything is printed, so a mistake in one program stops them all.

@@ -4,6 +4,9 @@ const word_bytes = ascii_set_where(c => c is 'a'..='z' | 'A'..='Z' | '0'..='9' |
 const spaces = ascii_set(" \t")
 const pairs = ["->", "<<", ">>", "==", "!="]
 
+// An editor may start a new line at these too, so a comment that had one could hide that line.
+const other_line_breaks = ["\r", "\u{b}", "\u{c}", "\u{85}", "\u{2028}", "\u{2029}"]
+
 pub data Mistake { line: Size, message: Text }
 
 // A line that isn't blank, and how many of its tokens have been read.
@@ -13,6 +16,10 @@ pub type Line { pub readonly number: Size, tokens: List<Str>, at: Size = 0 }
 pub fn lines(text: Str) -> List<Line> {
   var found = List<Line>()
   for index, line in text.trim_prefix("\u{feff}").lines() {
+    if other_line_breaks.any(each => line.trim_end().contains(each)) {
+      fail Mistake { line: index + 1, message: "a line has to end with LF or CR LF" }
+    }
+
     tokens = tokenize(line.cut('#').0, index + 1)
     if not tokens.is_empty() { found.push(Line { number: index + 1, tokens }) }
   }

@@ -11,6 +11,10 @@ test "a character that could upset a terminal is refused" {
   expect lines(each("a\nb\u{1b}", "a\né")) fails Mistake { line: 2, .. }
 }
 
+test "a stray CR at the end of a comment hides nothing, so it's allowed" {
+  expect lines("a # one\r\r\nb # two\r").map(line => line.tokens.join(" ")) == ["a", "b"]
+}
+
 // Whichever of Unicode's line breaks ends a line, an editor shows the same lines.
 test "a file is read as the lines that an editor shows, or else refused" (seed: u32) {
   var rng = random.new(seed)
