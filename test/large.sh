@@ -30,3 +30,12 @@ check() {
 
 check 65536 64 15 8000  # many rows
 check 512 2048 1 200    # many signals, which all clash
+
+# Two fields of 4,000 signals each. The file is under 200 KB.
+awk 'BEGIN {
+  for (s = 0; s < 8000; s++) print "signal s" s
+  for (s = 0; s < 8000; s += 2) print "r" s ": s" s " s" s + 1
+  print "-> r0"
+}' > machine
+timeout 50 "$PROGRAM" machine > out
+grep -q '^one level  4001 x 25 ' out
