@@ -64,7 +64,7 @@ type Search {
   groups: List<Group>,
   plan: Plan,
   energy: F64,               // What the search tries to lower.
-  evicted: List<Size> = [],  // Scratch space for `try_move`.
+  evicted: List<Size> = [],  // What `try_move` has to find new groups for.
 }
   claim keeps_apart(@plan.group_of, @graph)
 
@@ -158,7 +158,7 @@ fn Search.try_move(edit self, signal: Size, to: Size, allowed_rise: F64) {
   clashes = @graph.clashes[signal]
   if to == from or @groups[to].members.count_shared(clashes) > max_evictions { return }
 
-  list_shared(@groups[to].members, clashes, edit @evicted)
+  @evicted = list_shared(@groups[to].members, clashes)
   energy_before = @energy
   @leave(signal)
   @evict()
@@ -172,24 +172,18 @@ fn Search.try_move(edit self, signal: Size, to: Size, allowed_rise: F64) {
   @join(signal, from)
 }
 
-// Overwrites `shared` with the members that are also in `others`.
-inline fn list_shared(members: BitSet, others: BitSet, edit shared: List<Size>) {
+// Returns the members that are also in `others`. A group may have thousands, so this works on 64 of
+// them at a time.
+inline fn list_shared(members: BitSet, others: BitSet) -> List<Size> {
   claim never panics
-  claim shared.all_distinct(signal => signal)
+  claim result.all_distinct(signal => signal)
   claim every signal: Size {
-    shared.has(signal) == (members.has(signal) and others.has(signal))
+    result.has(signal) == (members.has(signal) and others.has(signal))
   }
 
-  shared.clear()
-  var start = 0
-  while members.first_from(start) is some(member) {
-    invariant every signal: Size {
-      shared.has(signal) == (signal < start and members.has(signal) and others.has(signal))
-    }
-
-    if others.has(member) { shared.push(member) }
-    start = member + 1
-  }
+  var shared = copy members
+  shared.retain_all(others)
+  shared.list()
 }
 
 // The evicted signals are different ones, and either all have a group or all have none.
