@@ -91,7 +91,9 @@ The proofs trust Stet's libraries, and assume that memory doesn't run out.
   every opcode leads to a row. A program that's accepted fits in the memory.
 - Such a program runs on either version without a panic, and both versions hand the emulator the
   same signals and successor for a row. Each operator gives the right 64-bit result.
-- A program passes exactly when both runs end in the same state, halted, with the expected output.
+- A program passes exactly when its run on the wide version and its run on the packed one end in the
+  same state, halted, with the output that it expects. There are as many trials as programs, and
+  the command counts as a success exactly when they all pass.
 - No file is read once printing has begun.
 
 **Also checked on every run,** though it's proved that these checks pass: each packed row is

@@ -43,6 +43,10 @@ fn print(text: Str) {
 // Returns true if every program passed.
 fn run(options: Options) -> Bool {
   claim before load(_, _) { print never called }
+  claim if succeeds { trial.run.calls.size == options.programs.size }
+  claim if succeeds {
+    result == every trial.run(_) returned outcome { outcome.verdict() == :passed }
+  }
 
   loaded = load(options.machine, machine.parse)
   programs = options.programs.map(file => load(file, text => program.assemble(text, loaded)))

@@ -13,6 +13,11 @@ pub fn run(machine: Machine, store: Store, program: Program, max_cycles: Int) ->
   require program.words.size <= (machine.datapath.memory?.size else 0)
   proved require store.stands_for(machine.microcode)
   claim never panics
+  claim result.expected == program.expected
+
+  // Each version starts from this program, and neither stands in for the other.
+  claim result.wide == emulator.run(machine, machine.microcode, program.words, max_cycles)
+  claim result.packed == emulator.run(machine, store, program.words, max_cycles)
 
   Trial {
     wide: emulator.run(machine, machine.microcode, program.words, max_cycles),
