@@ -6,9 +6,31 @@ const campus8: [u8] = embed "../examples/campus8.machine"
 
 // The words of one table as they're listed, each with its highest bit first.
 fn listed(printout: Str, table: Str) -> List<Text> {
-  printout.lines()
-    .filter(line => line.starts_with("{table} "))
-    .map(line => { Text(line.words().last() else "") })
+  var words = List<Text>()
+  for line in printout.lines() {
+    [name, address, word] = line.words().list() else continue
+    if name != table { continue }
+    expect address.to_int() == words.size
+    words.push(word)
+  }
+
+  words
+}
+
+// The chips are bought by the headings, so each has to give the shape of the table that's listed.
+fn check_headings(printout: Str) {
+  for (title, table) in [("First", "first"), ("Second", "second"), ("Dispatch", "dispatch")] {
+    words = listed(printout, table)
+    heading = printout.lines().first_where(line => line.starts_with("{title} table: ")) else {
+      expect words.is_empty()
+      continue
+    }
+
+    [count, width] = heading.replace(",", "").words().filter_map(word => word.to_int())
+      else panic("a heading has two numbers")
+    expect words.size == (if width == 0 { 0 } else { count })
+    expect words.all(word => word.size == width)
+  }
 }
 
 // A table that's no bits wide isn't listed.
@@ -61,6 +83,7 @@ fn check_printout(text: Str) {
   loaded = machine.parse(text)
   packed = store.pack(loaded.microcode)
   printout = layout(loaded, packed) + contents(packed)
+  check_headings(printout)
   for address in 0..loaded.microcode.rows.size {
     expect read_row(printout, address) == original_row(loaded, address)
   }
@@ -153,6 +176,12 @@ test "the printout keeps every rule for the machine that was written" (seed: u32
   loaded = machine.parse(blueprint.text(edit rng))
   packed = store.pack(loaded.microcode)
   printout = layout(loaded, packed) + sizes(loaded, packed) + contents(packed)
+
+  check_headings(printout)
+  expect printout.lines()
+      .filter_map(line => line.strip_prefix("  the first row for each value of "))
+      .join("")
+    == (blueprint.dispatch?.part else "")
 
   for address, row in blueprint.rows { expect read_row(printout, address) == written_row(row) }
   first_rows = blueprint.dispatch_table()

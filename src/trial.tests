@@ -20,3 +20,24 @@ test "the report says which version did what" {
 
     """
 }
+
+test "a program that halts has all of its output shown, however long" {
+  loaded = machine.parse("""
+    register n 8
+    wire more 1 = n < 29
+    signal count: n = n + 1, print n
+    signal stop: halt
+    top: count -> top if more
+      stop -> top
+    """)
+
+  outcome = run(loaded, store.pack(loaded.microcode), Program { words: [], expected: [] }, 99)
+  numbers = List.filled_by(30, number => "{number}").join(" ")
+  expect outcome.report("p") == """
+    p: FAILED, as it didn't print what it expects
+      wide    halted after 31 cycles, and printed {numbers}
+      packed  halted after 31 cycles, and printed {numbers}
+      expected nothing
+
+    """
+}
