@@ -50,6 +50,13 @@ test "buses and wires can't form a loop" {
   expect mistake_in("wire w 1 = w") == "no register, bus or wire above is named 'w'"
 }
 
+test "a bus can be driven from a register below it, but not from a wire below it" {
+  source = each("X", "1 + X", "memory[X]")
+  expect mistake_in("memory 4 8\nsignal s: high = {source.replace("X", "b")}") == "no mistake"
+  expect mistake_in("memory 4 8\nsignal s: high = {source.replace("X", "zero")}")
+    == "'zero' must be declared above 'high' to drive it"
+}
+
 test "a signal can't set the same thing twice" {
   expect mistake_in("signal s: a = 1, a = 2") == "a is set twice in one cycle, by s and s"
 }

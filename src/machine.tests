@@ -135,3 +135,26 @@ test "a machine is refused just when a row sets the same thing twice" (seed: u32
     }
   }
 }
+
+// Each line of a random machine in turn has a mark added at its end, or one of its own left out.
+test "a line with a mark too many or too few is refused, and named" (seed: u32) {
+  var rng = random.new(seed)
+  lines = Blueprint.random(edit rng).text(edit rng).lines().map(line => Text(line.cut('#').0))
+  for index, line in lines {
+    var damaged = [line + " ]"].list()
+    for at, mark in line.bytes {
+      if mark is '[' | ']' | ':' | ',' { damaged.push("{line[..at]} {line[at + 1..]}") }
+    }
+
+    var changed = copy lines
+    changed[index] = damaged[rng.below(damaged.size)]
+    mistake_line = {
+      _ = parse(changed.join("\n"))
+      0
+    } catch e {
+      e.line
+    }
+
+    expect mistake_line == index + 1
+  }
+}
