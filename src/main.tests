@@ -180,3 +180,16 @@ test "the files that get damaged start out sound" {
   assembled = program.assemble(program_text else "", loaded)
   expect trial.run(loaded, store.pack(loaded.microcode), assembled, 100).verdict() == :passed
 }
+
+// A thorough run damages these files' bytes and the arguments, and fails if the command panics.
+test "the command takes files that have every part of both formats" with scenarios {
+  (machine_text, program_text) = every_feature.cut_text("===")
+  files = [
+    ("machine", "\u{feff}# é\r\n{machine_text}"),
+    ("program", "{program_text else ""} # 0b1\n"),
+  ]
+  scenarios.run(main, autostart: false, files: files.map(x => (x.0, x.1.bytes)), () => {
+    ran = run_command("machine program --tables --max-cycles 100")
+    expect ran.exit_code == 0 and ran.stdout.ends_with("1 of 1 program passed.\n")
+  })
+}
