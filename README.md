@@ -23,7 +23,10 @@ After the layout, which says what each bit of each table means, that prints:
 
 Give it any number of programs, or none. `--tables` also lists every word to be programmed, in
 binary with bit 0 on the right. `--max-cycles N` changes how long a program may run, from 10 million
-cycles. It exits with 1 if a program fails, 2 for a bad file or option, and 3 if output was lost.
+cycles. Each number that a program prints takes 16 bytes of memory until that program ends.
+
+The command exits with 1 if a program fails, 2 for a bad file or option, 3 if output was lost, and
+141 if the pipe that it prints to is closed.
 
 ## A machine's file
 
@@ -81,8 +84,9 @@ The proofs trust Stet's libraries, and assume that memory doesn't run out.
   code for "none" only if some row needs it.
 - The packed size is the sum of the first, second and dispatch tables, and no row depends on a bit
   outside them.
-- The wide size is a bit for each signal and the fewest bits for a step and a target, in each row,
-  plus the dispatch table. The packed store is never larger.
+- The wide size is the dispatch table plus, in each row, a bit for each signal and enough bits for
+  the largest step code and the largest target. The packed store is never larger. The step codes are
+  fixed, so a machine that doesn't use them all might do with fewer bits.
 - A second level is used only if the store is then smaller than one level of the same fields. That
   size is worked out from the rows and the fields, and is that of the store that's built otherwise.
 
@@ -106,6 +110,9 @@ expanded and compared with its original, and each field is compared with every r
   of random machines, it's compared with a plain model that shares no code with it or the reader.
 - The printed text and the exit codes. For random machines, a test rebuilds every row from the
   printout alone, and works out each size and the saving from the machine that was written.
-- How small the store gets. Both searches are heuristic, so a smaller layout may exist, even one
-  with a second level where none was used. On the small cases in the tests, each finds the best
-  answer that trying everything does. 65,536 rows of 960 signals take about a second.
+- How small the store gets. Both searches are heuristic, and the fields are chosen without regard to
+  the second level. So a smaller layout may exist, even one with a second level where none was used.
+  On the small cases in the tests, each search finds the best answer that trying everything does.
+- How long it takes. The example is packed at once. 65,536 rows of 960 signals take from about a
+  second, if the rows repeat and the signals fall into clear fields, to half a minute if they're
+  random. Time and memory can grow with the square of the number of signals.

@@ -32,8 +32,8 @@ pub spec fn Microcode.is_countable(self) -> Bool {
   (@rows.size + 1) * (@signal_count + 256) <= 1 << 55
 }
 
-// Both versions store a successor as two numbers, its step and its target, so none of the saving
-// comes from a wasteful wide version.
+// Both versions store a successor as the same two numbers, its step and its target. A step's code
+// doesn't depend on which other kinds the machine uses.
 pub fn Successor.step(self) -> Size {
   claim Successor.of(result, @target()) == self
 
