@@ -1,34 +1,31 @@
 # Notes
 
 ## Open questions
-- SPEC.md doesn't say what the processor is. So the file that holds the microcode also says what
-  each signal does, and no processor is built in.
-- Is a field's decoder a table? Here it isn't. Each code turns on at most one signal, so a plain
-  decoder chip does the job and stores no bits. The dispatch table, which takes an opcode to its
-  first row, is one, and is counted in both versions.
-- Should a step's code count only the kinds of step that a machine uses? Here the codes are fixed:
-  0 is next, 1 is goto, 2 is dispatch, and each condition has one from 3 up. So a machine that lacks
-  one of the first three can have a bit to spare in each row, in both versions, and a second table
-  may be used just to save that bit. The two rows `x: a -> y` and `y: b -> x` get 5 bits in two
-  tables, where counting only the kinds that are used would give 4 in one.
-- How hard should it look for the smallest store? Here it picks the narrowest fields that it finds,
-  and then the columns to move, with a fixed effort. The example takes 2,542 or 2,670 bits,
-  depending on the order of its `signal` lines. A few signals that repeat together can be missed
-  among dozens that are random. Trying several groupings, or more choices of columns, would take
-  longer and could change the layouts that it gives today.
+None.
 
 ## Rules that must always hold
 1. Every packed row expands to exactly its original signals and successor.
 2. Two signals share a field only if no row uses both.
 3. The reported size includes every table: buy that many bits, and the machine runs.
-4. A second level is used only when it saves bits.
+4. A second level is used only when it saves bits, and with `--chip`, only when it saves chips too.
 5. Packing never makes the control store larger.
 6. A test program is only said to agree if it did the same thing on both versions.
+7. Chips burned from the images, and wired as printed, give every row exactly its original signals
+   and successor, and every opcode its first row.
+8. The count of chips includes every one that's needed, and is never more than the wide version, one
+   level or the layout without `--chip` would take.
+9. A run that ends by itself leaves all of its images or none.
 
 ## Other rules
-- The same file always gives the same layout.
-- A size counts the words that are used, and isn't rounded up to a chip's. The dispatch table has a
-  word for every value of the opcode.
+- The machine's file describes the processor. None is built in.
+- A field's decoder isn't a table, and takes no bits or chips. The dispatch table is one, and is
+  counted in every version.
+- Step codes are fixed: 0 is next, 1 is goto, 2 is dispatch, and each condition has one from 3 up,
+  even in a machine that lacks one of the first three.
+- The searches make a fixed effort, so the order of the `signal` lines can change the size.
+- The same file and the same chip always give the same layout.
+- A size in bits counts the words that are used, and isn't rounded up to a chip's. The dispatch table
+  has a word for every value of the opcode.
 - The wide version stores its successors and its dispatch table just as one packed level does.
 - A successor's step and target can move to the second table, as a field can.
 - A signal that's never on takes no bits, and is listed. A field that every row uses has no code for
@@ -41,3 +38,14 @@
 - A row that halts still does the rest of its work. A memory address wraps around.
 - Every file is read before anything is printed, so a mistake in one program stops them all.
 - A program that doesn't halt shows only the first 20 numbers that it printed.
+- With `--chip`, the layout is the one with the fewest chips, and then bits, among those that rule 4
+  allows. The layout without `--chip` is kept unless another beats it.
+- A count of chips or images has commas, as a count of bits does. A chip's shape has none, as in
+  `1,000 of 1024 x 8`. The limit of 1,000 is on the packed store alone.
+- The folder for images is made, with any missing above it, only when they're about to be written.
+  It stays, empty, if they can't be. A link to an empty folder will do. A link that leads nowhere,
+  or a folder that can't be looked into, is refused like a full one.
+- If the folder is no longer empty when the images are due, as when another run got there first,
+  none is written and the exit code is 3.
+- If only the printout's last line is lost, the images all stay, though the exit code isn't 0.
+- A control character in the name of a program or of the images' folder is printed as a stand-in.
