@@ -185,7 +185,8 @@ pub fn Rom.binary(self, address: Size) -> Text {
   digits
 }
 
-inline fn write_bits(edit bytes: [u8], at: Size, width: Width, value: Size) {
+// Overwrites `width` bits, from bit `at` on.
+pub inline fn write_bits(edit bytes: [u8], at: Size, width: Width, value: Size) {
   require at / 8 + 8 <= bytes.size, value < 1 << width
   claim number_at(bytes, at, width) == value
   claim every bit in 0..8 * bytes.size {
