@@ -6,12 +6,15 @@ import cli
 import io
 import printf
 import system
+import ./chips { Chip }
 import ./machine
 import ./program
 import ./report
 import ./source { Mistake }
 import ./store
 import ./trial
+
+const max_chip_count = 1000
 
 type CycleLimit = Int where it > 0
 
@@ -21,9 +24,12 @@ data Options {
   programs: List<cli.File>,
   tables: Bool,                         // also print every word of the packed tables
   max_cycles: CycleLimit = 10_000_000,  // fail a program that hasn't halted after N cycles
+  chip: Chip?,                          // pack for chips of this size, such as 256x8, and list them
 }
 
-Options is cli.Cli { machine as "MACHINE", programs as "PROGRAM" }
+Options is cli.Cli {
+  machine as "MACHINE", programs as "PROGRAM", chip as "--chip WORDSxBITS"
+}
 
 type Failure = bad_input(Text) | write_failed(Text)
 
@@ -40,6 +46,13 @@ fn print(text: Str) {
   }
 }
 
+fn check_chip_count(count: Size, chip: Chip) {
+  if count > max_chip_count {
+    needed = "the packed store needs {count.with_commas()} chips of {chip}"
+    fail Failure.bad_input("{needed}, and the limit is {max_chip_count.with_commas()}")
+  }
+}
+
 // Returns true if every program passed.
 fn run(options: Options) -> Bool {
   claim before load(_, _) { print never called }
@@ -52,7 +65,10 @@ fn run(options: Options) -> Bool {
   programs = options.programs.map(file => load(file, text => program.assemble(text, loaded)))
 
   packed = store.pack(loaded.microcode)
-  print("{report.layout(loaded, packed)}\n{report.sizes(loaded, packed)}")
+  if options.chip is some(chip) { check_chip_count(packed.chip_count(chip), chip) }
+
+  print("{report.layout(loaded, packed)}\n{report.sizes(loaded, packed, options.chip)}")
+  if options.chip is some(chip) { print("\n{report.chip_list(packed, chip)}") }
   if options.tables { print("\n{report.contents(packed)}") }
 
   var passed_count = 0

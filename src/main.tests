@@ -193,3 +193,53 @@ test "the command takes files that have every part of both formats" with scenari
     expect ran.exit_code == 0 and ran.stdout.ends_with("1 of 1 program passed.\n")
   })
 }
+
+test "--chip counts the chips of each version, and lists those to buy" with scenarios {
+  listing = """
+    Version    Words x width  Bits  Chips
+    wide       4 x 7 + 4 x 2    36      8
+    one level  4 x 4 + 4 x 2    24      6
+    Saved 12 of 36 bits (33.3%).
+
+    Chips to buy: 6 of 2 x 3
+    first-0-0: words 0-1, bits 0-2, sum 01f7
+    first-0-1: words 0-1, bits 3-3, sum 01fd
+    first-1-0: words 2-3, bits 0-2, sum 01fb
+    first-1-1: words 2-3, bits 3-3, sum 01fc
+    dispatch-0-0: words 0-1, bits 0-1, sum 01fb
+    dispatch-1-0: words 2-3, bits 0-1, sum 01fc
+
+    first 0 1000
+
+    """
+
+  with_tool(() => {
+    expect run_command("counter --chip 2x3 --tables").stdout.contains(listing)
+  })
+}
+
+test "a chip that can't be bought is a bad option" with scenarios {
+  with_tool(() => {
+    for chip in ["100x8", "1x8", "8x33", "8"] {
+      ran = run_command("counter --chip {chip}")
+      expect ran.exit_code == 2 and ran.stdout == "" and ran.stderr.contains("--chip")
+    }
+  })
+}
+
+test "1,000 chips are listed, and one more is refused" with scenarios {
+  with_tool(() => {
+    // Each row takes one bit, for its step.
+    scenarios.write_file("most", "signal a\ntop: {"a\n".repeat(1999)}a -> top")
+    ran = run_command("most --chip 2x1")
+    expect ran.exit_code == 0 and ran.stdout.contains("2000 x 2       4,000  2,000\n")
+    expect ran.stdout.contains("Chips to buy: 1,000 of 2 x 1\n")
+    expect ran.stdout.ends_with("first-999-0: words 1998-1999, bits 0-0, sum 01fd\n")
+
+    scenarios.write_file("more", "signal a\ntop: {"a\n".repeat(2000)}a -> top")
+    expect run_command("more --chip 2x1") == CommandResult {
+      exit_code: 2,
+      stderr: "micropack: the packed store needs 1,001 chips of 2x1, and the limit is 1,000\n",
+    }
+  })
+}

@@ -1,5 +1,7 @@
 // Describes a packed store, in enough detail to wire it up.
 import unicode
+import ./chips { Chip }
+import ./chipset
 import ./machine { Machine }
 import ./microcode
 import ./rom { Rom, Slot }
@@ -86,7 +88,7 @@ fn step_name(machine: Machine, step: Size) -> Text {
 }
 
 // Compares the sizes of the versions, table by table.
-pub fn sizes(machine: Machine, packed: Store) -> Text {
+pub fn sizes(machine: Machine, packed: Store, chip: Chip? = none) -> Text {
   wide = machine.microcode
   dispatch = if machine.opcode_part is none { "" } else { " + {shape(packed.dispatch)}" }
   var lines: List<List<Text>> = [
@@ -104,13 +106,35 @@ pub fn sizes(machine: Machine, packed: Store) -> Text {
     lines.push(["two levels", tables, packed.bit_count().with_commas()])
   }
 
+  if chip is some(kind) {
+    lines[0].push("Chips")
+    lines[1].push(packed.one_level_chip_count(kind, wide.row_width()).with_commas())
+    lines[2].push(packed.one_level_chip_count(kind, packed.one_level_width()).with_commas())
+    if packed.has_second_level() { lines[3].push(packed.chip_count(kind).with_commas()) }
+  }
+
   saved = wide.bit_count() - packed.bit_count()
   percent = (100.0 * F64(saved) / F64(wide.bit_count())).to_fixed(1)
-  unicode.format_table(lines, [:left, :left, :right])
+  unicode.format_table(lines, [:left, :left, :right, :right])
     + "Saved {saved.with_commas()} of {wide.bit_count().with_commas()} bits ({percent}%).\n"
 }
 
 fn shape(table: Rom) -> Text { "{table.word_count} x {table.word_width}" }
+
+// Says how many chips to buy, and what each one holds.
+pub fn chip_list(packed: Store, chip: Chip) -> Text {
+  sockets = chipset.sockets(packed, chip)
+  var text = "Chips to buy: {sockets.size.with_commas()} of {chip.word_count} x {chip.word_width}\n"
+  for socket in sockets {
+    piece = socket.piece
+    words = "{piece.first_word}-{piece.first_word + piece.word_count - 1}"
+    bits = "{piece.slot.offset}-{piece.slot.end() - 1}"
+    sum = chips.checksum(socket.image(packed, chip))
+    text.add("{socket.name()}: words {words}, bits {bits}, sum {sum.hex(4)}\n")
+  }
+
+  text
+}
 
 // Lists every word that has to be programmed, with bit 0 on the right.
 pub fn contents(packed: Store) -> Text {

@@ -4,12 +4,14 @@
 // successor's step and target. Each column is either in the row's own word of the first table, or
 // in a word of the second table, which the row points to and may share with others.
 import bitset { BitSet }
+import ./chips { Chip }
 import ./fields { Field, are_exclusive, grouping_is_no_wider, is_grouping, total_digits }
 import ./grouping
 import ./microcode { Microcode, Row, Successor, step_number, target_number }
 import ./rom { Rom, Slot, most_digits, widest }
 import ./sharing { Column, total_width }
 
+pub type Table = first | second | dispatch
 pub type Level = first | second
 pub data Place { level: Level, slot: Slot }
 
@@ -330,6 +332,14 @@ fn lay_out(columns: [Column], is_moved: [Bool]) -> Layout {
   layout
 }
 
+pub fn Store.rom(self, table: Table) -> read Rom {
+  match table {
+    :first => @first
+    :second => @second
+    :dispatch => @dispatch
+  }
+}
+
 pub fn Store.has_second_level(self) -> Bool { @places.any(place => place.level is :second) }
 
 pub fn Store.bit_count(self) -> Size {
@@ -348,6 +358,18 @@ pub fn Store.one_level_bit_count(self) -> Size {
   claim never panics
 
   @first.word_count * @one_level_width() + @dispatch.bit_count()
+}
+
+pub fn Store.chip_count(self, chip: Chip) -> Size {
+  chip.count_for(@first.word_count, @first.word_width)
+    + chip.count_for(@second.word_count, @second.word_width)
+    + chip.count_for(@dispatch.word_count, @dispatch.word_width)
+}
+
+// Returns the count with one level whose rows are this wide, which goes for the wide version too.
+pub fn Store.one_level_chip_count(self, chip: Chip, row_width: Size) -> Size {
+  chip.count_for(@first.word_count, row_width)
+    + chip.count_for(@dispatch.word_count, @dispatch.word_width)
 }
 
 // Does what the hardware does in each cycle: reads a row from the tables, and decodes it. `signals`
