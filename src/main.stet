@@ -64,10 +64,15 @@ fn run(options: Options) -> Bool {
   loaded = load(options.machine, machine.parse)
   programs = options.programs.map(file => load(file, text => program.assemble(text, loaded)))
 
-  packed = store.pack(loaded.microcode)
+  packed = match options.chip {
+    some(chip) => store.pack_for(loaded.microcode, chip)
+    none => store.pack(loaded.microcode)
+  }
+
   if options.chip is some(chip) { check_chip_count(packed.chip_count(chip), chip) }
 
-  print("{report.layout(loaded, packed)}\n{report.sizes(loaded, packed, options.chip)}")
+  layout = report.layout(loaded, packed, options.chip)
+  print("{layout}\n{report.sizes(loaded, packed, options.chip)}")
   if options.chip is some(chip) { print("\n{report.chip_list(packed, chip)}") }
   if options.tables { print("\n{report.contents(packed)}") }
 

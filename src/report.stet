@@ -8,12 +8,13 @@ import ./rom { Rom, Slot }
 import ./store { Level, Store }
 
 // Says what each bit of each table means.
-pub fn layout(machine: Machine, packed: Store) -> Text {
+pub fn layout(machine: Machine, packed: Store, chip: Chip? = none) -> Text {
   var text = heading("First table", packed.first) + column_lines(machine, packed, :first)
   if packed.has_second_level() {
     text += "\n" + heading("Second table", packed.second) + column_lines(machine, packed, :second)
   } else {
-    text.add("\nThere's no second table, since none was found that saves bits.\n")
+    saving = if chip is none { "bits" } else { "both chips and bits" }
+    text.add("\nThere's no second table, since none was found that saves {saving}.\n")
   }
 
   if machine.opcode_part is some(part) {

@@ -4,6 +4,7 @@
 // row then needs a pointer, and each column that moves can make more of the words distinct.
 import parallel
 import random
+import ./chips { Chip }
 import ./rom { Width, widest, width_for }
 
 const climb_count = 48
@@ -54,7 +55,12 @@ pub fn share(rows: [List<Size>]) -> Shared {
 // Returns whether to move each column. This is the best choice that several hill climbs found, and
 // it may still save nothing. The first climb starts with every column moved, the second with just
 // the first `field_count`, and the rest at random.
-pub fn choose_columns(columns: [Column], field_count: Size, row_count: Size) -> List<Bool> {
+pub fn choose_columns(
+  columns: [Column],
+  field_count: Size,
+  row_count: Size,
+  chip: Chip? = none,
+) -> List<Bool> {
   proved require can_be_tried(columns, row_count)
   claim never panics
   claim result.size == columns.size
@@ -68,10 +74,10 @@ pub fn choose_columns(columns: [Column], field_count: Size, row_count: Size) -> 
       else => rng.chance(chance)
     })
 
-    climb(columns, row_count, start, edit rng)
+    climb(columns, row_count, chip, start, edit rng)
   })
 
-  best = choices.min_by(choice => choice.bit_count) else panic("there's at least one climb")
+  best = choices.min_by(choice => choice.cost) else panic("there's at least one climb")
   best.is_moved
 }
 
@@ -84,11 +90,42 @@ pub spec fn can_be_tried(columns: [Column], row_count: Int) -> Bool {
 
 pub spec fn total_width(columns: [Column]) -> Int { columns.sum(column => Int(column.width)) }
 
-type Choice { is_moved: List<Bool>, bit_count: Int }
+// The chips that both tables take, which count first, and then their bits.
+type Cost = (Size, Size)
+
+type Choice { is_moved: List<Bool>, cost: Cost }
+
+// Returns the cost of moving `moved_width` of a row's bits to a table of `word_count` words. With
+// no chip, only bits count. A choice that doesn't save both chips and bits can't be used, so it's
+// charged the chips of one level. That way it never hides one that can.
+fn cost_of(
+  row_count: Size,
+  row_width: Size,
+  word_count: Size,
+  moved_width: Size,
+  chip: Chip?,
+) -> Cost {
+  first_width = row_width - moved_width + width_for(max(word_count - 1, 0))
+  bit_count = row_count * first_width + word_count * moved_width
+  kind = chip else return (0, bit_count)
+
+  one_level = kind.count_for(row_count, row_width)
+  two_levels = kind.count_for(row_count, first_width) + kind.count_for(word_count, moved_width)
+  (
+    if bit_count < row_count * row_width { min(two_levels, one_level) } else { one_level },
+    bit_count,
+  )
+}
 
 // Moves one column at a time, either way, for as long as that helps. A column also comes back if
 // that makes no difference, since otherwise a climb would be stuck wherever all the words differ.
-fn climb(columns: [Column], row_count: Size, start: [Bool], edit rng: random.Rng) -> Choice {
+fn climb(
+  columns: [Column],
+  row_count: Size,
+  chip: Chip?,
+  start: [Bool],
+  edit rng: random.Rng,
+) -> Choice {
   proved require can_be_tried(columns, row_count), start.size == columns.size
   claim never panics
   claim result.is_moved.size == columns.size
@@ -99,33 +136,31 @@ fn climb(columns: [Column], row_count: Size, start: [Bool], edit rng: random.Rng
   }
 
   var order = List<Size>.filled_by(columns.size, index => index)
-  var least = trial.bit_count(), is_settled = false
+  var least = trial.cost(chip), is_settled = false
   while not is_settled {
-    invariant least >= 0
-      and trial.columns.size == columns.size
-      and every index in order { index < columns.size }
-    decreases (least, trial.moved_count(), Int(not is_settled))
+    invariant trial.columns.size == columns.size and every index in order { index < columns.size }
+    decreases (least.0, least.1, trial.moved_count(), Int(not is_settled))
 
     spec (least_before, moved_before) = (least, trial.moved_count())
     is_settled = true
     rng.shuffle(edit order)
     for index in order {
-      invariant 0 <= least <= least_before and trial.columns.size == columns.size
+      invariant least <= least_before and trial.columns.size == columns.size
       invariant least < least_before
         or trial.moved_count() < moved_before
         or (is_settled and trial.moved_count() == moved_before)
 
       trial.toggle(index)
-      bit_count = trial.bit_count()
-      if bit_count < least or (bit_count == least and not trial.is_moved[index]) {
-        (least, is_settled) = (bit_count, false)
+      cost = trial.cost(chip)
+      if cost < least or (cost == least and not trial.is_moved[index]) {
+        (least, is_settled) = (cost, false)
       } else {
         trial.toggle(index)
       }
     }
   }
 
-  Choice { is_moved: trial.is_moved, bit_count: least }
+  Choice { is_moved: trial.is_moved, cost: least }
 }
 
 // A row's hash is a sum over its moved columns, so that moving one doesn't read the others. A
@@ -172,21 +207,16 @@ fn Trial.toggle(edit self, index: Size) {
   @is_moved[index] = not @is_moved[index]
 }
 
-// Returns the size of both tables.
-fn Trial.bit_count(edit self) -> Int {
+fn Trial.cost(edit self, chip: Chip?) -> Cost {
   claim never panics
-  claim result >= 0
 
-  word_count = count_distinct(@hashes, edit @seen)
-  var bits = @hashes.size * width_for(max(word_count - 1, 0))
+  var row_width = 0, moved_width = 0
   for index, column in @columns {
-    invariant 0 <= bits <= @hashes.size * (total_width(@columns[..index]) + 57)
-
-    prove total_width(@columns[..index + 1]) <= total_width(@columns)
-    bits += column.width * if @is_moved[index] { word_count } else { @hashes.size }
+    row_width += column.width
+    if @is_moved[index] { moved_width += column.width }
   }
 
-  bits
+  cost_of(@hashes.size, row_width, count_distinct(@hashes, edit @seen), moved_width, chip)
 }
 
 fn count_distinct(hashes: [u64], edit seen: [u64]) -> Size {

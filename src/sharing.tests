@@ -3,8 +3,8 @@ test "a repeated word is stored once" {
   expect share(rows) == Shared { words: [[1, 2], [2, 1]], pointers: [0, 1, 0, 0] }
 }
 
-// The size of both tables, worked out with no hashing.
-fn plain_bit_count(columns: [Column], is_moved: [Bool]) -> Int {
+// The words and width of both tables, worked out with no hashing.
+fn plain_shapes(columns: [Column], is_moved: [Bool]) -> [(Int, Int); 2] {
   row_count = columns[0].values.size
   var words = List.filled(row_count, List<Size>()), moved_width = 0, kept_width = 0
   for index, column in columns {
@@ -17,7 +17,32 @@ fn plain_bit_count(columns: [Column], is_moved: [Bool]) -> Int {
   }
 
   word_count = Set.of(words).size
-  row_count * (kept_width + u64(word_count - 1).bit_width()) + word_count * moved_width
+  [(row_count, kept_width + u64(word_count - 1).bit_width()), (word_count, moved_width)]
+}
+
+fn plain_bit_count(columns: [Column], is_moved: [Bool]) -> Int {
+  plain_shapes(columns, is_moved).sum(((words, width)) => words * width)
+}
+
+// The chips and bits that are bought: those of one level, unless the choice saves both.
+fn plain_cost(columns: [Column], is_moved: [Bool], chip: Chip) -> (Int, Int) {
+  [one, two] = [List.filled(columns.size, false), copy is_moved].map(choice => {
+    shapes = plain_shapes(columns, choice)
+    chip_count = shapes.sum(
+      ((words, width)) => words.ceil_div(chip.word_count) * width.ceil_div(chip.word_width)
+    )
+    (chip_count, shapes.sum(((words, width)) => words * width))
+  }) else panic("there are two")
+
+  if two.0 < one.0 and two.1 < one.1 { two } else { one }
+}
+
+fn least_plain_cost(columns: [Column], chip: Chip) -> (Int, Int)? {
+  List
+    .filled_by(1 << columns.size, mask => {
+      plain_cost(columns, List.filled_by(columns.size, index => (mask >> index) & 1 == 1), chip)
+    })
+    .min()
 }
 
 // The first `linked` columns are drawn together, from a few words. The rest are noise.
@@ -49,4 +74,11 @@ test "picks the columns that repeat together out of many that don't" {
   planted = List.filled_by(32, index => index < 20)
   expect plain_bit_count(columns, choose_columns(columns, 30, 500))
     <= plain_bit_count(columns, planted)
+}
+
+test "finds the fewest chips, and then bits, for a few columns" {
+  columns = sample(each(0..4), 40, each(3, 8, 20), 4, 3)
+  chip = each(Chip { word_count: 8, word_width: 4 }, Chip { word_count: 64, word_width: 8 })
+  expect plain_cost(columns, choose_columns(columns, 5, 40, chip), chip)
+    == least_plain_cost(columns, chip)
 }

@@ -67,10 +67,38 @@ pub fn pack(wide: Microcode) -> Store {
     packed = Store.new(wide, fields, columns, List.filled(columns.size, false))
   }
 
-  // This is proved to pass. It stays, since it's cheap and a build need not have been proved.
-  if not packed.expands_to(wide) { panic("the packed store doesn't expand to the microcode") }
+  packed.check_against(wide)
   packed
 }
+
+// Packs into the same fields as `pack`, but for the fewest chips and then the fewest bits.
+pub fn pack_for(wide: Microcode, chip: Chip) -> Store {
+  require (wide.rows.size + 1) * (wide.signal_count + 256) <= 1 << 55
+  proved require wide.is_valid()
+
+  usual = pack(wide)
+  fields = usual.fields
+  columns = columns_of(wide, fields)
+  is_moved = sharing.choose_columns(columns, fields.size, wide.rows.size, chip)
+
+  // The search may miss the usual layout, so that's a candidate too, and it wins a tie.
+  var packed = Store.new(wide, fields, columns, List.filled(columns.size, false))
+  for candidate in [usual, Store.new(wide, fields, columns, is_moved)] {
+    if candidate.saves_chips_and_bits(chip) and candidate.cost(chip) < packed.cost(chip) {
+      packed = candidate
+    }
+  }
+
+  packed.check_against(wide)
+  packed
+}
+
+fn Store.saves_chips_and_bits(self, chip: Chip) -> Bool {
+  @chip_count(chip) < @one_level_chip_count(chip, @one_level_width())
+    and @bit_count() < @one_level_bit_count()
+}
+
+fn Store.cost(self, chip: Chip) -> (Size, Size) { (@chip_count(chip), @bit_count()) }
 
 pub spec fn is_same_row(a: Row, b: Row) -> Bool {
   a.successor == b.successor
@@ -411,6 +439,15 @@ pub fn Store.expand(self, address: Size) -> Row {
   var signals = BitSet.new()
   successor = @fetch(address, edit signals)
   Row { signals, successor }
+}
+
+// This is proved to pass. It stays, since it's cheap and a build need not have been proved.
+fn Store.check_against(self, wide: Microcode) {
+  proved require @stands_for(wide)
+  claim never panics
+  claim every address, row in wide.rows { is_same_row(@expand(address), row) }
+
+  if not @expands_to(wide) { panic("the packed store doesn't expand to the microcode") }
 }
 
 fn Store.expands_to(self, wide: Microcode) -> Bool {

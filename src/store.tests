@@ -98,3 +98,33 @@ test "the widest successors and first rows are kept whole" {
   expect [0, 1, 2].map(at => packed.expand(at).successor) == wide.rows.map(row => row.successor)
   expect packed.dispatch.word(0) == largest and packed.dispatch.word(2) == largest - 1
 }
+
+// Counts a chip wherever one starts.
+fn plain_chip_count(tables: [(Size, Size)], chip: Chip) -> Int {
+  tables.sum(((word_count, word_width)) => {
+    List.filled_by(word_count, word => Int(word % chip.word_count == 0)).sum()
+      * List.filled_by(word_width, bit => Int(bit % chip.word_width == 0)).sum()
+  })
+}
+
+fn shapes(packed: Store) -> List<(Size, Size)> {
+  Table.all.map(table => (packed.rom(table).word_count, packed.rom(table).word_width))
+}
+
+test "packing for a chip keeps the fields, and never takes more chips" (sketch: Sketch, seed: u8) {
+  chip = Chip { word_count: 2 << (seed % 4), word_width: 1 + seed / 8 }
+  wide = sketch.microcode()
+  (usual, packed) = (pack(wide), pack_for(wide, chip))
+  expect packed.fields == usual.fields and packed.expands_to(wide)
+
+  count = plain_chip_count(shapes(packed), chip)
+  dispatch = shapes(usual)[2]
+  one_level = plain_chip_count([(wide.rows.size, usual.one_level_width()), dispatch], chip)
+  expect count == packed.chip_count(chip) and count <= plain_chip_count(shapes(usual), chip)
+  expect count <= plain_chip_count([(wide.rows.size, wide.row_width()), dispatch], chip)
+  if packed.has_second_level() {
+    expect count < one_level and packed.bit_count() < usual.one_level_bit_count()
+  } else {
+    expect count == one_level and packed.bit_count() == usual.one_level_bit_count()
+  }
+}
