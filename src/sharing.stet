@@ -8,6 +8,7 @@ import ./chips { Chip }
 import ./rom { Width, widest, width_for }
 
 const climb_count = 48
+const try_all_effort = 1 << 27  // The rows and columns that it may look at, in about a second.
 
 // One number from every row.
 pub type Column { pub readonly values: List<Size>, pub readonly width: Width }
@@ -54,7 +55,8 @@ pub fn share(rows: [List<Size>]) -> Shared {
 
 // Returns whether to move each column. This is the best choice that several hill climbs found, and
 // it may still save nothing. The first climb starts with every column moved, the second with just
-// the first `field_count`, and the rest at random.
+// the first `field_count`, and the rest at random. For a chip, `try_all` then looks for a better
+// one.
 pub fn choose_columns(
   columns: [Column],
   field_count: Size,
@@ -78,7 +80,7 @@ pub fn choose_columns(
   })
 
   best = choices.min_by(choice => choice.cost) else panic("there's at least one climb")
-  best.is_moved
+  if chip is some(kind) { try_all(columns, row_count, kind, best).is_moved } else { best.is_moved }
 }
 
 // Each column has a value for each row, and no size that's worked out from them can overflow.
@@ -95,26 +97,68 @@ type Cost = (Size, Size)
 
 type Choice { is_moved: List<Bool>, cost: Cost }
 
-// Returns the cost of moving `moved_width` of a row's bits to a table of `word_count` words. With
-// no chip, only bits count. A choice that doesn't save both chips and bits can't be used, so it's
-// charged the chips of one level. That way it never hides one that can.
-fn cost_of(
-  row_count: Size,
-  row_width: Size,
-  word_count: Size,
-  moved_width: Size,
-  chip: Chip?,
-) -> Cost {
-  first_width = row_width - moved_width + width_for(max(word_count - 1, 0))
-  bit_count = row_count * first_width + word_count * moved_width
+// All that a choice's cost depends on. `word_count` is that of the second table.
+type Split { row_count: Size, row_width: Size, moved_width: Size, word_count: Size }
+
+// With no chip, only bits count. A choice that doesn't save both chips and bits can't be used, so
+// it's charged the chips of one level. That way it never hides one that can.
+fn Split.cost(self, chip: Chip?) -> Cost {
+  first_width = @row_width - @moved_width + width_for(max(@word_count - 1, 0))
+  bit_count = @row_count * first_width + @word_count * @moved_width
   kind = chip else return (0, bit_count)
 
-  one_level = kind.count_for(row_count, row_width)
-  two_levels = kind.count_for(row_count, first_width) + kind.count_for(word_count, moved_width)
-  (
-    if bit_count < row_count * row_width { min(two_levels, one_level) } else { one_level },
-    bit_count,
-  )
+  one_level = kind.count_for(@row_count, @row_width)
+  if bit_count >= @row_count * @row_width { return (one_level, bit_count) }
+
+  two_levels = kind.count_for(@row_count, first_width) + kind.count_for(@word_count, @moved_width)
+  (min(two_levels, one_level), bit_count)
+}
+
+// Returns false if moving up to `width` more bits can't cost less than `limit`, even if that adds
+// no words. It then never pays to keep a whole slice of those bits in the first table.
+fn Split.may_beat(self, limit: Cost, width: Size, chip: Chip) -> Bool {
+  for kept in 0..min(width + 1, chip.word_width) {
+    split = Split { ..self, moved_width: @moved_width + width - kept }
+    if split.cost(chip) < limit { return true }
+  }
+
+  false
+}
+
+// A climb can miss a choice that only just fits its chips. So this goes through every choice that
+// may beat the best so far, until there are no more or its effort is spent.
+fn try_all(columns: [Column], row_count: Size, chip: Chip, take best: Choice) -> Choice {
+  // Wide columns add the most words, so trying them first rules choices out soonest.
+  order = List<Size>
+    .filled_by(columns.size, index => index)
+    .filter(index => columns[index].width > 0)
+    .sorted_by(index => -columns[index].width)
+
+  var rng = random.new(0)
+  var trial = Trial.new(columns, row_count, edit rng)
+  var moved = List<Size>(), next = 0  // These are places in `order`.
+  for _ in 0..try_all_effort / (row_count + columns.size + 1) {
+    if next == order.size {
+      next = moved.pop() else break
+      trial.toggle(order[next])
+    } else {
+      trial.toggle(order[next])
+      split = trial.split()
+      cost = split.cost(chip)
+      if cost < best.cost { best = Choice { is_moved: trial.is_moved, cost } }
+
+      width_left = order[next + 1..].sum(index => Int(columns[index].width))
+      if split.may_beat(best.cost, width_left, chip) {
+        moved.push(next)
+      } else {
+        trial.toggle(order[next])
+      }
+    }
+
+    next += 1
+  }
+
+  best
 }
 
 // Moves one column at a time, either way, for as long as that helps. A column also comes back if
@@ -136,7 +180,7 @@ fn climb(
   }
 
   var order = List<Size>.filled_by(columns.size, index => index)
-  var least = trial.cost(chip), is_settled = false
+  var least = trial.split().cost(chip), is_settled = false
   while not is_settled {
     invariant trial.columns.size == columns.size and every index in order { index < columns.size }
     decreases (least.0, least.1, trial.moved_count(), Int(not is_settled))
@@ -151,7 +195,7 @@ fn climb(
         or (is_settled and trial.moved_count() == moved_before)
 
       trial.toggle(index)
-      cost = trial.cost(chip)
+      cost = trial.split().cost(chip)
       if cost < least or (cost == least and not trial.is_moved[index]) {
         (least, is_settled) = (cost, false)
       } else {
@@ -207,7 +251,7 @@ fn Trial.toggle(edit self, index: Size) {
   @is_moved[index] = not @is_moved[index]
 }
 
-fn Trial.cost(edit self, chip: Chip?) -> Cost {
+fn Trial.split(edit self) -> Split {
   claim never panics
 
   var row_width = 0, moved_width = 0
@@ -216,7 +260,8 @@ fn Trial.cost(edit self, chip: Chip?) -> Cost {
     if @is_moved[index] { moved_width += column.width }
   }
 
-  cost_of(@hashes.size, row_width, count_distinct(@hashes, edit @seen), moved_width, chip)
+  word_count = count_distinct(@hashes, edit @seen)
+  Split { row_count: @hashes.size, row_width, moved_width, word_count }
 }
 
 fn count_distinct(hashes: [u64], edit seen: [u64]) -> Size {

@@ -82,3 +82,24 @@ test "finds the fewest chips, and then bits, for a few columns" {
   expect plain_cost(columns, choose_columns(columns, 5, 40, chip), chip)
     == least_plain_cost(columns, chip)
 }
+
+test "finds the fewest chips where every climb misses them" {
+  (columns, chip) = each(
+    (sample(284, 21, 10, 11, 1), Chip { word_count: 8, word_width: 16 }),
+    (sample(162, 127, 22, 11, 0), Chip { word_count: 16, word_width: 16 }),
+  )
+
+  is_moved = choose_columns(columns, columns.size - 2, columns[0].values.size, chip)
+  expect plain_cost(columns, is_moved, chip) == least_plain_cost(columns, chip)
+}
+
+test "with no help from a climb, no choice that's skipped is better" (seed: u32) {
+  var rng = random.new(seed)
+  row_count = rng.between(1, 40)
+  columns = sample(seed, row_count, rng.between(1, 20), rng.between(1, 5), rng.below(3))
+  chip = Chip { word_count: 2 << rng.below(5), word_width: rng.between(1, 10) }
+  none_moved = List.filled(columns.size, false)
+  one_level = Choice { is_moved: none_moved, cost: plain_cost(columns, none_moved, chip) }
+  found = try_all(columns, row_count, chip, one_level)
+  expect plain_cost(columns, found.is_moved, chip) == least_plain_cost(columns, chip)
+}
