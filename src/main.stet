@@ -7,6 +7,7 @@ import io
 import printf
 import system
 import ./chips { Chip }
+import ./images
 import ./machine
 import ./program
 import ./report
@@ -22,13 +23,14 @@ type CycleLimit = Int where it > 0
 data Options {
   machine: cli.File,
   programs: List<cli.File>,
-  tables: Bool,                         // also print every word of the packed tables
+  tables: Bool,  // also print every word of the packed tables
   max_cycles: CycleLimit = 10_000_000,  // fail a program that hasn't halted after N cycles
-  chip: Chip?,                          // pack for chips of this size, such as 256x8, and list them
-}
+  chip: Chip?,  // pack for chips of this size, such as 256x8, and list them
+  images: cli.File?,  // write each chip's image to this folder, which is new or empty
+} where images is none or chip is not none, "--images needs --chip"
 
 Options is cli.Cli {
-  machine as "MACHINE", programs as "PROGRAM", chip as "--chip WORDSxBITS"
+  machine as "MACHINE", programs as "PROGRAM", chip as "--chip WORDSxBITS", images as "--images DIR"
 }
 
 type Failure = bad_input(Text) | write_failed(Text)
@@ -53,6 +55,17 @@ fn check_chip_count(count: Size, chip: Chip) {
   }
 }
 
+fn write_images(folder: Path, name: Str, packed: store.Store, chip: Chip) {
+  count = images.write(folder, packed, chip) catch e {
+    fail Failure.write_failed(match e {
+      io.Error(cause) => "no images were written: {cause.unquoted()}"
+      images.LeftBehind(left) => "the images are incomplete: {left.cause.unquoted()}, and some couldn't be removed: {left.removal.unquoted()}"
+    })
+  }
+
+  print("\nWrote {count.with_noun("image", "images")} to {printf.replace_control_chars(name)}.\n")
+}
+
 // Returns true if every program passed.
 fn run(options: Options) -> Bool {
   claim before load(_, _) { print never called }
@@ -63,6 +76,12 @@ fn run(options: Options) -> Bool {
 
   loaded = load(options.machine, machine.parse)
   programs = options.programs.map(file => load(file, text => program.assemble(text, loaded)))
+
+  if options.images is some(folder) {
+    images.check_folder(folder.path()) catch e {
+      fail Failure.bad_input("--images needs a new or empty folder: {e.unquoted()}")
+    }
+  }
 
   packed = match options.chip {
     some(chip) => store.pack_for(loaded.microcode, chip)
@@ -87,7 +106,16 @@ fn run(options: Options) -> Bool {
     print("\n{passed_count} of {programs.size.with_noun("program", "programs")} passed.\n")
   }
 
-  passed_count == programs.size
+  all_passed = passed_count == programs.size
+  if options.images is some(folder) and options.chip is some(chip) {
+    if all_passed {
+      write_images(folder.path(), folder.text(), packed, chip)
+    } else {
+      print("\nNo images were written.\n")
+    }
+  }
+
+  all_passed
 }
 
 fn report_error(exit_code: u8, message: Str) -> u8 {
