@@ -1,6 +1,9 @@
 // These tests act as the machine's builders, who have nothing but the printout.
+import io
 import random
+import system { FakeDisk }
 import ./blueprints { Blueprint }
+import ./images
 
 const campus8: [u8] = embed "../examples/campus8.machine"
 
@@ -217,4 +220,86 @@ test "the printout keeps every rule for the machine that was written" (seed: u32
   expect bought <= wide
   percent = (100.0 * F64(wide - bought) / F64(wide)).to_fixed(1)
   expect printout.replace(",", "").contains("Saved {wide - bought} of {wide} bits ({percent}%).")
+}
+
+// Burns each chip that's listed from its file, and wires it as its line says. Returns what the
+// chips then hold, in the form that `contents` lists it.
+fn burned_contents(printout: Str, chip: Chip) -> Text {
+  var tables = Map<Text, List<Text>>(), files = List<Text>()
+  word_size = (chip.word_width + 7) / 8
+  for line in printout.lines() {
+    [label, "words", word_range, "bits", bit_range, "sum", sum] =
+      line.replace(",", "").words().map(word => Text(word)) else continue
+    [first_word, last_word, first_bit, last_bit] = "{word_range}-{bit_range}".split('-')
+        .filter_map(end => end.to_int())
+      else panic("a range has both ends")
+    table = label.cut('-').0
+    expect label == "{table}-{first_word / chip.word_count}-{first_bit / chip.word_width}:"
+    expect last_word - first_word < chip.word_count and last_bit - first_bit < chip.word_width
+
+    file = "{label.trim_suffix(":")}.bin"
+    files.push(file)
+    image = io.read("out/{file}")
+    expect image.size == chip.word_count * word_size
+    expect sum.size == 4 and sum.parse_digits(16) == image.sum(byte => Int(byte)) % 65_536
+
+    edit words = tables.get_or_insert(table, [])
+    words.grow_to(last_word + 1, "")
+    for address in first_word..=last_word {
+      bytes = image[(address - first_word) * word_size..][..word_size]
+      pins = bytes.reversed().map(byte => byte.to_radix(2, 8)).join("")
+      expect words[address].size == first_bit
+      words[address].insert(0, pins.last_bytes(last_bit - first_bit + 1))
+    }
+  }
+
+  expect io.list_names("out") == files.sorted()
+  expect printout.contains("Chips to buy: {files.size} of {chip.word_count} x {chip.word_width}\n")
+
+  var text = ""
+  for table, words in tables {
+    for address, word in words { text.add("{table} {address} {word}\n") }
+  }
+
+  text
+}
+
+// Returns the count on a version's line, if it has one. That has to be enough for its tables.
+fn printed_chips(printout: Str, version: Str, chip: Chip) -> Int? {
+  line = try printout.lines().first_where(each => each.starts_with(version))
+  numbers = line.replace(",", "").words().filter_map(word => word.to_int())
+  count = numbers[..numbers.size - 2].chunks(2).list().sum(table => {
+    table[0].ceil_div(chip.word_count) * table[1].ceil_div(chip.word_width)
+  })
+
+  expect numbers.last() == count
+  count
+}
+
+test "chips that are burned from the images, and wired as printed, hold the machine" (seed: u32)
+    with Fs, Disk, FileInfo, FileControl = FakeDisk.new() {
+  var rng = random.new(seed)
+  blueprint = Blueprint.random(edit rng)
+  chip = Chip { word_count: 4 << rng.below(4), word_width: rng.between(2, 12) }
+  loaded = machine.parse(blueprint.text(edit rng))
+  packed = store.pack_for(loaded.microcode, chip)
+  image_count = images.write("out", packed, chip)
+  printed = layout(loaded, packed, chip) + sizes(loaded, packed, chip) + chip_list(packed, chip)
+
+  printout = printed + burned_contents(printed, chip)
+  check_headings(printout)
+  for address, row in blueprint.rows { expect read_row(printout, address) == written_row(row) }
+  for opcode, address in blueprint.dispatch_table() {
+    expect "0{word_in(printout, "dispatch", opcode)}".parse_digits(2) == address
+  }
+
+  one_level = printed_chips(printed, "one level", chip) else panic("it's always listed")
+  expect printed_chips(printed, "wide", chip) is some(wide) and one_level <= wide
+  expect image_count == (printed_chips(printed, "two levels", chip) else one_level)
+  expect image_count == io.list_names("out").size
+  expect if printed.contains("Second table") {
+    image_count < one_level
+  } else {
+    image_count == one_level
+  }
 }
