@@ -69,6 +69,18 @@ fn write_images(folder: Path, name: Str, packed: store.Store, chip: Chip) {
 // Returns true if every program passed.
 fn run(options: Options) -> Bool {
   claim before load(_, _) { print never called }
+  claim before images.check_folder(_) { print never called }
+  claim before check_chip_count(_, _) { print never called }
+  claim before report.chip_list(listed, kind) { listed.chip_count(kind) <= 1000 }
+
+  // No image is written until every program has passed, and nothing else changes a file.
+  claim before images.write(_, _, _) {
+    images.check_folder returned _
+      and trial.run.calls.size == options.programs.size
+      and every trial.run(_) returned outcome { outcome.verdict() == :passed }
+  }
+
+  claim never uses files except [files.read, images.write]
   claim if succeeds { trial.run.calls.size == options.programs.size }
   claim if succeeds {
     result == every trial.run(_) returned outcome { outcome.verdict() == :passed }

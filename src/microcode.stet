@@ -1,6 +1,7 @@
 // The wide microcode: one row for each cycle, with a bit for each signal. Signals, conditions and
 // rows are all known by their numbers, counted from 0.
 import bitset { BitSet }
+import ./chips { Chip }
 import ./rom { Rom, most_digits, widest }
 
 // Which row comes after this one.
@@ -98,6 +99,12 @@ pub spec fn Microcode.successor_width(self) -> Int {
 pub spec fn Microcode.size_with(self, signal_width: Int) -> Int {
   @rows.size * (signal_width + @successor_width())
     + @dispatch_table.size * most_digits(@dispatch_table)
+}
+
+// The number of chips that the same store takes.
+pub spec fn Microcode.chips_with(self, signal_width: Int, chip: Chip) -> Int {
+  chip.needed_for(@rows.size, signal_width + @successor_width())
+    + chip.needed_for(@dispatch_table.size, most_digits(@dispatch_table))
 }
 
 pub fn Microcode.row_width(self) -> Size {

@@ -99,10 +99,14 @@ type Choice { is_moved: List<Bool>, cost: Cost }
 
 // All that a choice's cost depends on. `word_count` is that of the second table.
 type Split { row_count: Size, row_width: Size, moved_width: Size, word_count: Size }
+  claim @moved_width <= @row_width and @word_count <= @row_count
+  claim @row_width <= 1 << 55 and @row_count * (@row_width + 57) <= 1 << 55
 
 // With no chip, only bits count. A choice that doesn't save both chips and bits can't be used, so
 // it's charged the chips of one level. That way it never hides one that can.
 fn Split.cost(self, chip: Chip?) -> Cost {
+  claim never panics
+
   first_width = @row_width - @moved_width + width_for(max(@word_count - 1, 0))
   bit_count = @row_count * first_width + @word_count * @moved_width
   kind = chip else return (0, bit_count)
@@ -114,11 +118,14 @@ fn Split.cost(self, chip: Chip?) -> Cost {
   (min(two_levels, one_level), bit_count)
 }
 
-// Returns false if moving up to `width` more bits can't cost less than `limit`, even if that adds
-// no words. It then never pays to keep a whole slice of those bits in the first table.
-fn Split.may_beat(self, limit: Cost, width: Size, chip: Chip) -> Bool {
-  for kept in 0..min(width + 1, chip.word_width) {
-    split = Split { ..self, moved_width: @moved_width + width - kept }
+// Returns false if moving more can't cost less than `limit`, even if that adds no words, given that
+// `kept_width` bits stay. It then never pays to keep a whole slice more than those.
+fn Split.may_beat(self, limit: Cost, kept_width: Size, chip: Chip) -> Bool {
+  claim never panics
+
+  most = @row_width - kept_width
+  for moved_width in max(@moved_width, most - chip.word_width + 1)..=most {
+    split = Split { ..self, moved_width }
     if split.cost(chip) < limit { return true }
   }
 
@@ -128,6 +135,10 @@ fn Split.may_beat(self, limit: Cost, width: Size, chip: Chip) -> Bool {
 // A climb can miss a choice that only just fits its chips. So this goes through every choice that
 // may beat the best so far, until there are no more or its effort is spent.
 fn try_all(columns: [Column], row_count: Size, chip: Chip, take best: Choice) -> Choice {
+  proved require can_be_tried(columns, row_count), best.is_moved.size == columns.size
+  claim never panics
+  claim result.is_moved.size == columns.size
+
   // Wide columns add the most words, so trying them first rules choices out soonest.
   order = List<Size>
     .filled_by(columns.size, index => index)
@@ -138,6 +149,9 @@ fn try_all(columns: [Column], row_count: Size, chip: Chip, take best: Choice) ->
   var trial = Trial.new(columns, row_count, edit rng)
   var moved = List<Size>(), next = 0  // These are places in `order`.
   for _ in 0..try_all_effort / (row_count + columns.size + 1) {
+    invariant trial.columns.size == columns.size and best.is_moved.size == columns.size
+    invariant 0 <= next <= order.size and every place in moved { place < order.size }
+
     if next == order.size {
       next = moved.pop() else break
       trial.toggle(order[next])
@@ -147,8 +161,13 @@ fn try_all(columns: [Column], row_count: Size, chip: Chip, take best: Choice) ->
       cost = split.cost(chip)
       if cost < best.cost { best = Choice { is_moved: trial.is_moved, cost } }
 
-      width_left = order[next + 1..].sum(index => Int(columns[index].width))
-      if split.may_beat(best.cost, width_left, chip) {
+      kept_width = order[..next].sum(index => if trial.is_moved[index] {
+        0
+      } else {
+        Int(columns[index].width)
+      })
+
+      if split.may_beat(best.cost, kept_width, chip) {
         moved.push(next)
       } else {
         trial.toggle(order[next])
@@ -256,6 +275,8 @@ fn Trial.split(edit self) -> Split {
 
   var row_width = 0, moved_width = 0
   for index, column in @columns {
+    invariant 0 <= moved_width <= row_width and row_width == total_width(@columns[..index])
+
     row_width += column.width
     if @is_moved[index] { moved_width += column.width }
   }

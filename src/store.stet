@@ -50,7 +50,7 @@ pub fn pack(wide: Microcode) -> Store {
   // That size is worked out here from the microcode and its fields, and not from the store. It's
   // also the size of the store that's built when there's no second level.
   spec one_level_size = wide.size_with(total_digits(result.fields))
-  claim is_grouping(result.fields, wide)
+  claim is_grouping(result.fields, wide) and result.is_sized_for(wide)
   claim result.one_level_bit_count() == one_level_size
   claim if not result.has_second_level() { result.bit_count() == one_level_size }
 
@@ -75,30 +75,65 @@ pub fn pack(wide: Microcode) -> Store {
 pub fn pack_for(wide: Microcode, chip: Chip) -> Store {
   require (wide.rows.size + 1) * (wide.signal_count + 256) <= 1 << 55
   proved require wide.is_valid()
+  claim never panics
+  claim terminates
+  claim result.stands_for(wide)
+  claim every address, row in wide.rows { is_same_row(result.expand(address), row) }
+  claim every opcode, address in wide.dispatch_table { result.dispatch.word(opcode) == address }
+  claim result.fields == pack(wide).fields
+
+  spec signal_width = total_digits(result.fields)
+  claim result.one_level_bit_count() == wide.size_with(signal_width)
+  claim if result.has_second_level() {
+    result.chip_count(chip) < wide.chips_with(signal_width, chip)
+      and result.bit_count() < wide.size_with(signal_width)
+  } else {
+    result.chip_count(chip) == wide.chips_with(signal_width, chip)
+      and result.bit_count() == wide.size_with(signal_width)
+  }
+
+  // Naming a chip never means buying more of them, and the store is still never larger.
+  claim result.chip_count(chip) <= pack(wide).chip_count(chip)
+  claim result.chip_count(chip) <= wide.chips_with(wide.signal_count, chip)
+  claim result.bit_count() <= wide.size_with(wide.signal_count)
 
   usual = pack(wide)
   fields = usual.fields
+  proof {
+    grouping_is_no_wider(fields, wide)
+    rest = wide.successor_width()
+    chips.narrower_needs_no_more(
+      chip,
+      wide.rows.size,
+      total_digits(fields) + rest,
+      wide.signal_count + rest,
+    )
+  }
+
+  prove wide.size_with(total_digits(fields)) <= wide.size_with(wide.signal_count)
   columns = columns_of(wide, fields)
   is_moved = sharing.choose_columns(columns, fields.size, wide.rows.size, chip)
 
   // The search may miss the usual layout, so that's a candidate too, and it wins a tie.
-  var packed = Store.new(wide, fields, columns, List.filled(columns.size, false))
-  for candidate in [usual, Store.new(wide, fields, columns, is_moved)] {
-    if candidate.saves_chips_and_bits(chip) and candidate.cost(chip) < packed.cost(chip) {
-      packed = candidate
-    }
-  }
-
+  one_level = Store.new(wide, fields, columns, List.filled(columns.size, false))
+  found = Store.new(wide, fields, columns, is_moved)
+  packed = better_of(better_of(one_level, usual, chip), found, chip)
   packed.check_against(wide)
   packed
 }
 
-fn Store.saves_chips_and_bits(self, chip: Chip) -> Bool {
-  @chip_count(chip) < @one_level_chip_count(chip, @one_level_width())
-    and @bit_count() < @one_level_bit_count()
+// Returns the candidate if it saves both chips and bits over one level, and costs less than `best`.
+fn better_of(take best: Store, take candidate: Store, chip: Chip) -> Store {
+  chip_count = candidate.chip_count(chip)
+  bit_count = candidate.bit_count()
+  saves_both = chip_count < candidate.one_level_chip_count(chip, candidate.one_level_width())
+    and bit_count < candidate.one_level_bit_count()
+  if saves_both and (chip_count, bit_count) < (best.chip_count(chip), best.bit_count()) {
+    candidate
+  } else {
+    best
+  }
 }
-
-fn Store.cost(self, chip: Chip) -> (Size, Size) { (@chip_count(chip), @bit_count()) }
 
 pub spec fn is_same_row(a: Row, b: Row) -> Bool {
   a.successor == b.successor
@@ -151,6 +186,17 @@ pub spec fn Store.stands_for(self, wide: Microcode) -> Bool {
   @first.word_count == wide.rows.size
     and (every address, row in wide.rows { @has_row(address, row) })
     and @dispatch.lists(wide.dispatch_table)
+}
+
+// Its columns and its dispatch table are no larger than its fields and the microcode call for, and
+// with one level, it has nothing else.
+spec fn Store.is_sized_for(self, wide: Microcode) -> Bool {
+  @first.word_count == wide.rows.size
+    and @one_level_width() == total_digits(@fields) + wide.successor_width()
+    and @dispatch.word_count == wide.dispatch_table.size
+    and @dispatch.word_width == most_digits(wide.dispatch_table)
+    and (@has_second_level()
+      or (@first.word_width == @one_level_width() and @second.word_width == 0))
 }
 
 // Each number at an address means something, so the row can be decoded.
@@ -389,6 +435,11 @@ pub fn Store.one_level_bit_count(self) -> Size {
 }
 
 pub fn Store.chip_count(self, chip: Chip) -> Size {
+  claim result
+    == chip.needed_for(@first.word_count, @first.word_width)
+      + chip.needed_for(@second.word_count, @second.word_width)
+      + chip.needed_for(@dispatch.word_count, @dispatch.word_width)
+
   chip.count_for(@first.word_count, @first.word_width)
     + chip.count_for(@second.word_count, @second.word_width)
     + chip.count_for(@dispatch.word_count, @dispatch.word_width)
@@ -396,6 +447,10 @@ pub fn Store.chip_count(self, chip: Chip) -> Size {
 
 // Returns the count with one level whose rows are this wide, which goes for the wide version too.
 pub fn Store.one_level_chip_count(self, chip: Chip, row_width: Size) -> Size {
+  claim result
+    == chip.needed_for(@first.word_count, row_width)
+      + chip.needed_for(@dispatch.word_count, @dispatch.word_width)
+
   chip.count_for(@first.word_count, row_width)
     + chip.count_for(@dispatch.word_count, @dispatch.word_width)
 }
