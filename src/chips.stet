@@ -129,7 +129,6 @@ pub fn Chip.image(self, table: Rom, piece: Piece) -> List<u8> {
   word_size = @word_width.ceil_div(8)
   var bytes = List.filled(@word_count * word_size + 8, u8(0xff))  // `write_bits` needs 8 to spare.
   for address in 0..piece.word_count {
-    invariant bytes.size == @word_count * word_size + 8
     invariant every done in 0..address {
       number_at(bytes, done * stride, piece.slot.width)
         == table.number(piece.first_word + done, piece.slot)
@@ -141,22 +140,8 @@ pub fn Chip.image(self, table: Rom, piece: Piece) -> List<u8> {
       }
     }
 
-    spec before = bytes
     value = table.get(piece.first_word + address, piece.slot)
     rom.write_bits(edit bytes, address * 8 * word_size, piece.slot.width, value)
-    prove every done in 0..address {
-      number_at(bytes, done * stride, piece.slot.width)
-        == number_at(before, done * stride, piece.slot.width)
-    } by {
-      prove (done + 1) * stride <= address * stride
-      low_bits.same_bits_give_same_number(
-        bytes,
-        done * stride,
-        before,
-        done * stride,
-        piece.slot.width,
-      )
-    }
   }
 
   spec padded = bytes
@@ -166,7 +151,6 @@ pub fn Chip.image(self, table: Rom, piece: Piece) -> List<u8> {
       == number_at(padded, done * stride, piece.slot.width)
   } by {
     prove (done + 1) * stride <= @word_count * stride
-    low_bits.slice_has_same_number(padded, 0, bytes.size, done * stride, piece.slot.width)
   }
 
   bytes
