@@ -191,6 +191,9 @@ test "the command takes files that have every part of both formats" with scenari
   scenarios.run(main, autostart: false, files: files.map(x => (x.0, x.1.bytes)), () => {
     ran = run_command("machine program --tables --max-cycles 100")
     expect ran.exit_code == 0 and ran.stdout.ends_with("1 of 1 program passed.\n")
+
+    burned = run_command("machine program --max-cycles 100 --chip 4x8 --images out")
+    expect burned.exit_code == 0 and burned.stdout.ends_with("Wrote 2 images to out.\n")
   })
 }
 

@@ -26,6 +26,10 @@ check() {
   timeout 50 "$PROGRAM" machine program > out
   grep -q "^two levels  $1 x " out
   grep -q '^1 of 1 program passed' out
+
+  timeout 50 "$PROGRAM" machine program --chip 256x32 > out
+  grep -q "^two levels  $1 x " out
+  grep -q '^1 of 1 program passed' out
 }
 
 check 65536 64 15 8000  # many rows
