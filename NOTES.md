@@ -24,8 +24,8 @@ None.
   even in a machine that lacks one of the first three.
 - The searches make a fixed effort, so the order of the `signal` lines can change the size.
 - The same file and the same chip always give the same layout.
-- A size in bits counts the words that are used, and isn't rounded up to a chip's. The dispatch table
-  has a word for every value of the opcode.
+- A size in bits counts the words that are used, and isn't rounded up to a chip's. The dispatch
+  table has a word for every value of the opcode.
 - The wide version stores its successors and its dispatch table just as one packed level does.
 - A successor's step and target can move to the second table, as a field can.
 - A signal that's never on takes no bits, and is listed. A field that every row uses has no code for

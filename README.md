@@ -2,7 +2,8 @@
 
 Shrinks a processor's wide microcode. It encodes signals that are never on together as short fields,
 and moves repeated combinations to a second table if that saves bits. It prints the layout and the
-bits saved, and then runs test programs from both the wide and the packed control store.
+bits saved, and then runs test programs from both the wide and the packed control store. It can
+also pack for the chips that you can buy, and write an image for each.
 
     stet build -o tmp/micropack
     tmp/micropack examples/campus8.machine examples/fibonacci.program
@@ -25,8 +26,46 @@ Give it any number of programs, or none. `--tables` also lists every word to be 
 binary with bit 0 on the right. `--max-cycles N` changes how long a program may run, from 10 million
 cycles. Each number that a program prints takes 16 bytes of memory until that program ends.
 
-The command exits with 1 if a program fails, 2 for a bad file or option, 3 if output was lost, and
-141 if the pipe that it prints to is closed.
+The command exits with 1 if a program fails, 2 for a bad file or option, 3 if output was lost or an
+image can't be written, and 141 if the pipe that it prints to is closed.
+
+## Chips and their images
+
+    tmp/micropack examples/campus8.machine examples/fibonacci.program --chip 64x8 --images tmp/roms
+
+`--chip WORDSxBITS` names a chip, with a power of two from 2 to 1048576 words, and from 1 to 32
+bits. The fields stay the same, but what moves to the second table is chosen for the fewest chips,
+and then the fewest bits. A second level is used only if it saves both. After the layout, it prints:
+
+    Version     Words x width                Bits  Chips
+    wide        137 x 49 + 64 x 8           7,225     22
+    one level   137 x 27 + 64 x 8           4,211     13
+    two levels  137 x 8 + 45 x 25 + 64 x 8  2,733      8
+    Saved 4,492 of 7,225 bits (62.2%).
+
+    Chips to buy: 8 of 64 x 8
+    first-0-0: words 0-63, bits 0-7, sum 07f6
+    first-1-0: words 64-127, bits 0-7, sum 13a3
+    first-2-0: words 128-136, bits 0-7, sum 3b71
+    second-0-0: words 0-44, bits 0-7, sum 2596
+    second-0-1: words 0-44, bits 8-15, sum 1ea7
+    second-0-2: words 0-44, bits 16-23, sum 12ef
+    second-0-3: words 0-44, bits 24-24, sum 3f95
+    dispatch-0-0: words 0-63, bits 0-7, sum 107f
+
+Each table has its own chips. It's cut into banks of WORDS words, and each bank into slices of BITS
+bits. A chip is named table-bank-slice, and its line gives the table's words and bits that it holds.
+The sum is that of its image's bytes, modulo 65536, as a burner shows it. A packed store that needs
+over 1,000 chips is refused.
+
+`--images DIR` needs `--chip`, and writes a raw file for each chip, such as `DIR/first-0-0.bin`. A
+file has WORDS words, each in the fewest whole bytes that hold BITS, with the low byte first. It
+starts with the bank's first word, and bit 0 is the slice's lowest. Every other bit is 1.
+
+DIR has to be empty, or else missing, and then it's made. The images are written last, and only if
+no program failed. If one can't be written, the others are removed, or the error says that the disk
+wouldn't allow that either. A run that's killed may leave only some, so trust a folder once you've
+seen the last line, which here is `Wrote 8 images to tmp/roms.`
 
 ## A machine's file
 
@@ -90,6 +129,17 @@ The proofs trust Stet's libraries, and assume that memory doesn't run out.
 - A second level is used only if the store is then smaller than one level of the same fields. That
   size is worked out from the rows and the fields, and is that of the store that's built otherwise.
 
+**Proved of packing for a chip.**
+- It too ends without a panic, and keeps every row and every opcode's first row. Its fields are
+  those without `--chip`, and it never has more bits than the wide version.
+- It never takes more chips than the wide version, one level or the layout without `--chip`. A
+  second level is used only if it takes both fewer chips and fewer bits than one.
+- Every bit of every table is on one of the chips that are counted, and no chip is given more words
+  or bits than it has. A store that needs over 1,000 isn't listed.
+- An image has the chip's size. Each of its words has the bits of the table that the chip is given,
+  and every other bit is 1. Putting those bytes in the right file is only tested.
+- No file is changed until the folder has been checked, and every program has run and passed.
+
 **Proved of reading and running.**
 - No file makes the reader or the assembler panic. In a machine that's accepted, every successor and
   every opcode leads to a row. A program that's accepted fits in the memory.
@@ -110,9 +160,17 @@ expanded and compared with its original, and each field is compared with every r
   of random machines, it's compared with a plain model that shares no code with it or the reader.
 - The printed text and the exit codes. For random machines, a test rebuilds every row from the
   printout alone, and works out each size and the saving from the machine that was written.
+- The list of chips, with its names, order and sums, and the files. For random machines, a test
+  rebuilds every row from just the printout and the files.
+- That a run leaves all of its images or none. Tests fill the disk, fail each change to it in turn,
+  and have several runs write to one folder at once.
+- That the chips are the fewest for those fields. The search goes through every choice of what to
+  move that could be better, but its effort is fixed at about a second's work, which can be too
+  little for dozens of fields or thousands of rows. In the tests it finds the best choice.
 - How small the store gets. Both searches are heuristic, and the fields are chosen without regard to
   the second level. So a smaller layout may exist, even one with a second level where none was used.
   On the small cases in the tests, each search finds the best answer that trying everything does.
 - How long it takes. The example is packed at once. 65,536 rows of 960 signals take from about a
   second, if the rows repeat and the signals fall into clear fields, to half a minute if they're
-  random. Time and memory can grow with the square of the number of signals.
+  random. Time and memory can grow with the square of the number of signals. `--chip` searches a
+  second time, and can take about twice as long, and a second more.

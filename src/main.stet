@@ -59,7 +59,8 @@ fn write_images(folder: Path, name: Str, packed: store.Store, chip: Chip) {
   count = images.write(folder, packed, chip) catch e {
     fail Failure.write_failed(match e {
       io.Error(cause) => "no images were written: {cause.unquoted()}"
-      images.LeftBehind(left) => "the images are incomplete: {left.cause.unquoted()}, and some couldn't be removed: {left.removal.unquoted()}"
+      images.LeftBehind(left) => "the images are incomplete: {left.cause.unquoted()}, "
+        + "and some couldn't be removed: {left.removal.unquoted()}"
     })
   }
 
