@@ -1,7 +1,9 @@
 # Notes
 
 ## Open questions
-None.
+- What should happen if a row uses two signals of one pinned field? No code can stand for both, so
+  keeping the pin would break rules 1 and 2, and splitting the field would break rule 10. For now
+  it's a mistake in the file. It's reported at the first such row, and names the `field` line too.
 
 ## Rules that must always hold
 1. Every packed row expands to exactly its original signals and successor.
@@ -15,6 +17,9 @@ None.
 8. The count of chips includes every one that's needed, and is never more than the wide version, one
    level or the layout without `--chip` would take.
 9. A run that ends by itself leaves all of its images or none.
+10. In every layout that's printed and every image that's written, a pinned signal has the code that
+    its line gives it.
+11. No other signal ever joins a pinned field.
 
 ## Other rules
 - The machine's file describes the processor. None is built in.
@@ -29,7 +34,12 @@ None.
 - The wide version stores its successors and its dispatch table just as one packed level does.
 - A successor's step and target can move to the second table, as a field can.
 - A signal that's never on takes no bits, and is listed. A field that every row uses has no code for
-  "none", so a signal that's always on takes no bits either.
+  "none", so a signal that's always on takes no bits either. Neither goes for a pinned field, which
+  keeps all of its codes, though a signal of its that's never on is still listed.
+- The signals that aren't pinned get the fields that they would if the pinned ones didn't exist.
+- A pin fixes a field's codes, and not its place. Its table and its bits may change with the rows or
+  the chip.
+- `field` is a keyword in a program's file too, so it can't be a label there.
 - A machine is refused if a row sets the same register, bus, memory or printer twice, or if its last
   row could go on to a row below it.
 - A file is UTF-8, and its lines end with LF or CR LF. Any other break inside a line is refused,
