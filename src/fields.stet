@@ -4,8 +4,13 @@ import ./microcode { Microcode, Row }
 import ./rom { Width, digit_count, width_for }
 
 // The signals take the codes in order. They start at 1, and 0 turns them all off, unless every row
-// uses one of them. Then there's no idle code, and they start at 0.
-pub data Field { signals: List<Size>, has_idle_code: Bool }
+// uses one of them and the field isn't pinned. Then there's no idle code, and they start at 0.
+pub data Field { signals: List<Size>, has_idle_code: Bool, is_pinned: Bool = false }
+
+// Its decoder is already wired, so its codes don't depend on the rows.
+pub fn Field.pinned(take signals: List<Size>) -> Field {
+  Field { signals, has_idle_code: true, is_pinned: true }
+}
 
 // Returns none if a row uses two of the signals, since they then can't share a field.
 pub fn Field.of(take signals: List<Size>, rows: [Row]) -> Field? {

@@ -19,7 +19,8 @@ const max_group_visits = 100_000_000  // A move may look at every group.
 const max_evictions = 3
 const first_temperature = 0.1
 
-// Returns fields for all the signals that some row uses, in the order of their first signals.
+// Returns the pinned fields, and then fields for all the other signals that some row uses, in the
+// order of their first signals.
 pub fn group_signals(wide: Microcode) -> List<Field> {
   proved require wide.is_valid(), wide.is_countable()
   claim never panics
@@ -31,7 +32,8 @@ pub fn group_signals(wide: Microcode) -> List<Field> {
   plans = parallel.map(seeds, seed => anneal(graph, seed))
   best = plans.min_by(plan => plan.width) else panic("there's at least one search")
 
-  fields_of(graph, best.group_of, wide)
+  pinned = wide.pinned_fields.map(signals => Field.pinned(signals))
+  pinned + fields_of(graph, best.group_of, wide)
 }
 
 // Returns a field for each group.
@@ -103,8 +105,10 @@ fn anneal(graph: Graph, seed: Int) -> Plan {
 
   var rng = random.new(seed), search = Search.new(graph)
 
-  // It starts by placing the signals that clash most, since they have the fewest choices.
-  order = graph.signals.sorted_by(signal => -graph.clashes[signal].count())
+  // It starts by placing the signals that clash most, since they have the fewest choices. A clash
+  // with a pinned signal rules none out.
+  to_place = BitSet.of(graph.signals)
+  order = graph.signals.sorted_by(signal => -graph.clashes[signal].count_shared(to_place))
   prove order.all_distinct(signal => signal)
   for at, signal in order {
     invariant every other, group in search.plan.group_of {

@@ -14,6 +14,27 @@ test "microcode with no signals, or no rows, has no fields" {
   expect group_signals(lettered(each("", "- -"))).is_empty()
 }
 
+test "pinned fields come first, with all of their codes, and nothing joins them" {
+  // Left alone, a, b and d would share a field, e would take no bits, and c would have no code.
+  wide = Microcode { ..lettered("ae be de"), pinned_fields: [[4], [3, 2]] }
+  expect group_signals(wide) == [
+    Field { signals: [4], has_idle_code: true, is_pinned: true },
+    Field { signals: [3, 2], has_idle_code: true, is_pinned: true },
+    Field { signals: [0, 1], has_idle_code: true },
+  ]
+}
+
+test "the other signals are grouped as if the pinned ones didn't exist" {
+  var wide = scattered(each(0..5), 30, 24, 0.15)
+  var without = copy wide
+  for signal in 0..24 by 3 {
+    wide.pinned_fields.push([signal])
+    for edit row in without.rows { row.signals.remove(signal) }
+  }
+
+  expect group_signals(wide)[8..] == group_signals(without)
+}
+
 // Tries every way to add the signals from `signal` on to these groups, each of which is a mask.
 fn narrowest(rows: [u64], signal: Int, signal_count: Int, groups: [u64]) -> Int {
   if signal == signal_count {

@@ -13,8 +13,12 @@ pub type Successor =
 
 pub data Row { signals: BitSet, successor: Successor }
 
-// The dispatch table has the first row of each opcode.
-pub data Microcode { signal_count: Size, rows: List<Row>, dispatch_table: List<Size> }
+pub data Microcode {
+  signal_count: Size,
+  rows: List<Row>,
+  dispatch_table: List<Size>,            // The first row of each opcode.
+  pinned_fields: List<List<Size>> = [],  // The signals of each, in the order of their codes.
+}
 
 // No number in the set is negative, or as large as `limit`.
 pub spec fn are_below(numbers: BitSet, limit: Int) -> Bool {
@@ -26,6 +30,10 @@ pub spec fn Microcode.is_valid(self) -> Bool {
   every row in @rows {
     are_below(row.signals, @signal_count) and step_number(row.successor) <= 1 << 56
   }
+}
+
+pub spec fn Microcode.is_pinned(self, signal: Int) -> Bool {
+  any signals in @pinned_fields { signals.has(signal) }
 }
 
 // Every size that packing works out fits in a Size. Only a wide store of petabytes breaks this.

@@ -34,6 +34,26 @@ test "a store with two levels, worked by hand" {
   expect packed.bit_count() == 10 * 2 + 3 * 4 and packed.one_level_bit_count() == 10 * 4
 }
 
+test "a pinned field keeps its codes in either table" {
+  wide = Microcode { ..lettered("ac b b ac d"), pinned_fields: [[3, 1, 0]] }
+  fields = grouping.group_signals(wide)
+  is_moved = each(false, true)
+  packed = Store.new(wide, fields, columns_of(wide, fields), [is_moved, false, false, false])
+
+  // The pinned field is on the right. The field for c and then the pointer stay in the first table.
+  if is_moved {
+    expect words(packed.first) == ["001", "010", "010", "001", "100"]
+    expect words(packed.second) == ["11", "10", "01"]
+  } else {
+    expect words(packed.first) == ["111", "010", "010", "111", "001"]
+  }
+}
+
+test "pinning each signal alone is no larger than the wide version" {
+  wide = Microcode { ..lettered("ac"), pinned_fields: [[0], [1], [2]] }
+  expect words(pack(wide).first) == ["101"] and pack(wide).bit_count() == wide.bit_count()
+}
+
 test "a second level that only breaks even isn't used" {
   // Four rows of two bits take 8, and so do four pointers and two words.
   expect not pack(lettered("ab - ab -")).has_second_level()

@@ -1,7 +1,7 @@
 // Which signals clash, and what it costs to add one to a group.
 part of grouping
 
-// Two signals clash if a row uses both. `signals` leaves out those that no row uses.
+// Two signals clash if a row uses both. `signals` leaves out the unused and the pinned ones.
 type Graph {
   signals: List<Size>,
   clashes: List<BitSet>,
@@ -26,7 +26,8 @@ fn Graph.of(wide: Microcode) -> Graph {
   proved require wide.is_valid(), wide.is_countable()
   claim never panics
   claim result.clashes.size == wide.signal_count
-  claim result.signals == range_list(0, wide.signal_count).filter(signal => wide.uses(signal))
+  claim result.signals == range_list(0, wide.signal_count)
+    .filter(signal => wide.uses(signal) and not wide.is_pinned(signal))
   claim every row in wide.rows { are_recorded(row.signals, result.clashes) }
 
   var clashes = List.filled(wide.signal_count, BitSet.new())
@@ -42,8 +43,9 @@ fn Graph.of(wide: Microcode) -> Graph {
 
   // A signal's count is above 0 just when some row uses it.
   prove every signal, count in use_counts { (count > 0) == wide.uses(signal) }
-  signals = all_signals.filter(signal => use_counts[signal] > 0)
-  prove signals == all_signals.filter(signal => wide.uses(signal))
+  pinned = BitSet.of(wide.pinned_fields.flat_map(field => field))
+  signals = all_signals.filter(signal => use_counts[signal] > 0 and not pinned.has(signal))
+  prove signals == all_signals.filter(signal => wide.uses(signal) and not wide.is_pinned(signal))
   prove all_signals == range_list(0, wide.signal_count)
   slopes = List.filled_by(wide.signal_count + 2, size => F64(size + 1).log2())
   Graph { signals, clashes, use_counts, row_count: wide.rows.size, slopes }
