@@ -7,7 +7,7 @@ const max_memory_size = 1 << 24
 
 // These begin a line or an action, or follow an arrow, so nothing can be named after them.
 const keywords = [
-  "register", "bus", "wire", "memory", "signal", "dispatch", "instruction",
+  "register", "bus", "wire", "memory", "signal", "field", "dispatch", "instruction",
   "print", "halt", "next", "if", "expect",
 ]
 

@@ -54,6 +54,7 @@ type Label { address: Size, line: Size }
 type Arrow = next | dispatch | goto(LabelUse) | branch(condition: Size, target: LabelUse)
 type Draft { signals: BitSet, arrow: Arrow, line: Size }
 type Dispatch { part: Size, otherwise: LabelUse }
+type FieldLine { signals: List<Size>, line: Size }
 
 type Reader {
   datapath: Datapath = Datapath.new(),
@@ -62,6 +63,8 @@ type Reader {
   conditions: List<Size> = [],
   dispatch: Dispatch? = none,
   instructions: Map<u64, Text> = Map(),  // By opcode.
+  field_lines: List<FieldLine> = [],
+  pinned: BitSet = BitSet.new(),  // The signals that those lines name.
 }
   claim every draft in @drafts { are_below(draft.signals, @datapath.signals.size) }
   claim every draft in @drafts {
@@ -92,6 +95,7 @@ spec fn can_follow(arrow: Arrow, condition_count: Int, has_dispatch: Bool) -> Bo
 
 fn Reader.read_microcode(edit self, edit line: Line) {
   if line.eat("dispatch") { return @read_dispatch(edit line) }
+  if line.eat("field") { return @read_field(edit line) }
 
   if line.eat("instruction") {
     @read_instruction(edit line)
@@ -118,6 +122,22 @@ fn Reader.read_dispatch(edit self, edit line: Line) {
   line.expect_token("else")
   @dispatch = Dispatch { part, otherwise: read_label_use(edit line) }
   line.expect_end()
+}
+
+fn Reader.read_field(edit self, edit line: Line) {
+  if line.is_at_end() { fail line.expected("a signal") }
+
+  var signals = List<Size>()
+  while not line.is_at_end() {
+    signal = @datapath.read_signal(edit line)
+    if not @pinned.add(signal) {
+      fail line.mistake("'{@datapath.signals[signal].name}' is already pinned")
+    }
+
+    signals.push(signal)
+  }
+
+  @field_lines.push(FieldLine { signals, line: line.number })
 }
 
 fn Reader.read_instruction(edit self, edit line: Line) {
@@ -211,6 +231,7 @@ fn Reader.finish(self) -> Machine {
       row.signals == @drafts[i].signals and @leads_to(@drafts[i].arrow, row.successor)
     }
 
+    @check_pinned_fields(draft)
     rows.push(Row { signals: draft.signals, successor: @successor(draft.arrow) })
   }
 
@@ -220,10 +241,25 @@ fn Reader.finish(self) -> Machine {
       signal_count: @datapath.signals.size,
       rows,
       dispatch_table: @dispatch_table(),
+      pinned_fields: @field_lines.map(field => field.signals),
     },
     conditions: @conditions,
     opcode_part: @dispatch?.part,
     opcodes,
+  }
+}
+
+// Fails if the row uses two signals of a pinned field, since no code stands for both. The field's
+// line may be below the row, so this waits for the end of the file.
+fn Reader.check_pinned_fields(self, draft: Draft) {
+  for field in @field_lines {
+    if field.signals.count(signal => draft.signals.has(signal)) <= 1 { continue }
+    used = field.signals.filter(signal => draft.signals.has(signal))
+    both = "{@datapath.signals[used[0]].name} and {@datapath.signals[used[1]].name}"
+    fail Mistake {
+      line: draft.line,
+      message: "{both} can't both be on, since line {field.line} pins them to one field",
+    }
   }
 }
 

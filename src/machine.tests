@@ -79,6 +79,38 @@ test "a bad dispatch is refused" {
   }
 }
 
+test "a field line may stand anywhere below its signals, and isn't a row" {
+  machine = parse(declarations + "field c a\ntop: a\nend:\nfield b  # between rows\nb c -> end")
+  expect machine.microcode.pinned_fields == [[2, 0], [1]]
+  expect machine.microcode.rows.map(row => row.successor) == [:next, :goto(1)]
+}
+
+test "a bad field line is refused" {
+  expect mistake_in("field  # a") == "7: expected a signal, but found the end of the line"
+  expect mistake_in("field a, b") == "7: expected a signal, but found ','"
+  expect mistake_in("field a -> top") == "7: expected a signal, but found '->'"
+  expect mistake_in("field 011") == "7: expected a signal, but found '011'"
+  expect mistake_in("field a d\nsignal d") == "7: no signal above is named 'd'"
+  expect mistake_in("field ir") == "7: no signal above is named 'ir'"
+  expect mistake_in("field a b a") == "7: 'a' is already pinned"
+  expect mistake_in("field a b\nfield c b") == "8: 'b' is already pinned"
+  expect mistake_in("top: field a") == "7: no signal above is named 'field'"
+}
+
+test "nothing can be named field" {
+  declaration = each("signal field", "register field 1", "bus field 1", "instruction field 1:")
+  expect mistake_in(declaration) == "7: 'field' is a keyword, so it can't be a name"
+  expect mistake_in("field: -> field") == "7: expected a signal, but found ':'"
+}
+
+test "a row can't use two signals of a pinned field, above its line or below" {
+  row = each("a c", "101")
+  expect mistake_in("field c b a\ntop: c c\n{row} -> top")
+    == "9: c and a can't both be on, since line 7 pins them to one field"
+  expect mistake_in("top: {row}\n{row} -> top\nfield a c")
+    == "7: a and c can't both be on, since line 9 pins them to one field"
+}
+
 const campus8: [u8] = embed "../examples/campus8.machine"
 
 test "the example machine is valid" {
