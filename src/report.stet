@@ -70,7 +70,7 @@ fn describe_column(machine: Machine, packed: Store, index: Size) -> (Text, Text)
       }
     })
 
-    return ("field", codes.join(" "))
+    return (if field.is_pinned { "pinned" } else { "field" }, codes.join(" "))
   }
 
   if index > packed.fields.size { return ("target", "the row that goto and if lead to") }
