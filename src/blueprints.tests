@@ -22,10 +22,14 @@ pub data Blueprint {
   signals: List<Signal> = [],
   dispatch: Dispatch? = none,
   rows: List<Row> = [],
+  pinned_fields: List<List<Text>> = [],
 }
 
 // Parts and signals share these names, and some of them start like keywords or like each other.
-const stems: List<Text> = ["a", "A", "a_", "_", "printer", "next_", "memory_", "else", "x0x", "row"]
+const stems: List<Text> = [
+  "a", "A", "a_", "_", "printer", "next_", "memory_", "else", "x0x", "row", "fields",
+]
+
 const widths = [1, 2, 3, 4, 8, 33, 63, 64]
 const symbols: List<Text> = ["+", "-", "&", "|", "^", "<<", ">>", "==", "!=", "<"]
 
@@ -86,8 +90,26 @@ pub fn Blueprint.random(edit rng: Rng) -> Blueprint {
     made.rows.push(Row { signals: pick(words, edit rng), arrow })
   }
 
+  if rng.chance(0.5) { made.pin_some_signals(edit rng) }
   made
 }
+
+// Offers signals, used or not, to one field after another. Each takes a few that never meet.
+fn Blueprint.pin_some_signals(edit self, edit rng: Rng) {
+  var names = @signals.map(signal => signal.name)
+  rng.shuffle(edit names)
+  for _ in 0..rng.between(1, 5) {
+    var field = List<Text>()
+    for _ in 0..rng.between(1, 9) {
+      name = names.pop() else break
+      if not @rows.any(row => row.uses_two_of(field + [name])) { field.push(name) }
+    }
+
+    if not field.is_empty() { @pinned_fields.push(field) }
+  }
+}
+
+pub fn Row.uses_two_of(self, names: [Text]) -> Bool { names.count(name => @signals.has(name)) > 1 }
 
 fn Blueprint.formula(self, sources: [Part], edit rng: Rng) -> Formula {
   symbol = pick(symbols, edit rng)
@@ -200,6 +222,16 @@ pub fn Blueprint.text(self, edit rng: Rng) -> Text {
   }
 
   for signal in @signals[declared_count..] { lines.push(signal.text(edit rng)) }
+
+  // A field's line goes anywhere below its signals and the field before it.
+  var at = 0
+  for field in @pinned_fields {
+    last = lines.find_last_where(line => field.any(name => line.cut('~').0 == "signal {name}"))
+      else panic("a blueprint pins its own signals")
+    at = rng.between(max(at, last) + 1, lines.size)
+    lines.insert(at, "field {field.join(" ")}")
+  }
+
   join_lines(lines, edit rng)
 }
 

@@ -140,12 +140,16 @@ test "the rows that are read are those that were written, however they're spelle
     expect rows_by_name(machine)
       == blueprint.rows.map(row => blueprints.Row { ..row, signals: row.signals.sorted() })
 
+    expect machine.microcode.pinned_fields.map(
+      field => field.map(signal => machine.datapath.signals[signal].name)
+    ) == blueprint.pinned_fields
+
     expect machine.microcode.signal_count == blueprint.signals.size
     expect machine.microcode.dispatch_table.map(row => Int(row)) == blueprint.dispatch_table()
   }
 }
 
-test "a machine is refused just when a row sets the same thing twice" (seed: u32) {
+test "a row is refused just when it sets a thing or a pinned field twice" (seed: u32) {
   var rng = random.new(seed)
   for _ in 0..10 {
     var blueprint = Blueprint.random(edit rng)
@@ -162,6 +166,8 @@ test "a machine is refused just when a row sets the same thing twice" (seed: u32
 
     if sets_twice(blueprint.actions_of(blueprint.rows[address].signals)) {
       expect message.contains("is set twice in one cycle")
+    } else if blueprint.pinned_fields.any(field => blueprint.rows[address].uses_two_of(field)) {
+      expect message.ends_with("pins them to one field")
     } else {
       expect message == ""
     }

@@ -123,6 +123,17 @@ test "so does the printout of random microcode" (seed: u32) {
   check_printout(text + "instruction last 2: -> r0")
 }
 
+test "the example's pinned fields keep their codes when a row is added" {
+  text = campus8.utf8_lossy()
+    + "field a_out b_out x_out\nfield sp_dec sp_inc\n"
+    + each("", "pc_out x_in sp_inc -> fetch\n")
+  loaded = machine.parse(text)
+  printout = layout(loaded, store.pack(loaded.microcode))
+  expect printout.contains(" 0=(none) 1=a_out 2=b_out 3=x_out\n")
+  expect printout.contains(" 0=(none) 1=sp_dec 2=sp_inc\n")
+  check_printout(text)
+}
+
 fn digits(number: Int) -> Int {
   if number == 0 { 0 } else { number.to_radix(2, 1).size }
 }
@@ -159,8 +170,35 @@ fn successor_width(blueprint: Blueprint) -> Int {
 // Returns what each code of each field turns on.
 fn printed_fields(printout: Str) -> List<List<Text>> {
   printout.lines()
-    .filter(line => line.words().get(2) == "field")
+    .filter(line => line.words().get(2) is some("field" | "pinned"))
     .map(line => line.words().filter_map(word => word.cut('=').1.map(name => Text(name))))
+}
+
+// Each pinned field is printed once, with just the codes of its line and no bit to spare, and is
+// ahead of its table's other columns and of any field that's pinned below it.
+fn check_pinned_fields(printout: Str, blueprint: Blueprint) {
+  wanted = blueprint.pinned_fields.map(names => {
+    List.filled_by(names.size, at => "{at + 1}={names[at]}").join(" ")
+  })
+
+  var found = List<Size>(), next_bit = 0, earliest = 0
+  for line in printout.lines() {
+    if line.starts_with("Second table") { (next_bit, earliest) = (0, 0) }
+    (place, some(codes)) = line.cut_text(" pinned ") else continue
+    index = wanted.find_where(each => codes.trim() == "0=(none) {each}")
+      else panic("a pinned field has the codes of a line")
+    last_bit = next_bit + digits(blueprint.pinned_fields[index].size) - 1
+    expect place.trim()
+      == if last_bit == next_bit { "bit {next_bit}" } else { "bits {next_bit}-{last_bit}" }
+    expect index >= earliest
+    found.push(index)
+    (next_bit, earliest) = (last_bit + 1, index + 1)
+  }
+
+  expect found.sorted() == List.filled_by(wanted.size, index => index)
+
+  names = printed_fields(printout).flat_map(field => field).filter(name => name != "(none)")
+  expect Set.of(names).size == names.size
 }
 
 // Returns the size on a version's line, if it has one. That has to be the sum of its tables.
@@ -181,6 +219,7 @@ test "the printout keeps every rule for the machine that was written" (seed: u32
   printout = layout(loaded, packed) + sizes(loaded, packed) + contents(packed)
 
   check_headings(printout)
+  check_pinned_fields(printout, blueprint)
   expect printout.lines()
       .filter_map(line => line.strip_prefix("  the first row for each value of "))
       .join("")
@@ -288,6 +327,7 @@ test "chips that are burned from the images, and wired as printed, hold the mach
 
   printout = printed + burned_contents(printed, chip)
   check_headings(printout)
+  check_pinned_fields(printout, blueprint)
   for address, row in blueprint.rows { expect read_row(printout, address) == written_row(row) }
   for opcode, address in blueprint.dispatch_table() {
     expect "0{word_in(printout, "dispatch", opcode)}".parse_digits(2) == address
