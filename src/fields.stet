@@ -15,7 +15,9 @@ pub fn Field.pinned(take signals: List<Size>) -> Field {
 // Returns none if a row uses two of the signals, since they then can't share a field.
 pub fn Field.of(take signals: List<Size>, rows: [Row]) -> Field? {
   claim (result is not none) == are_exclusive(signals, rows)
-  claim if result is some(field) { field.signals == old signals and field.suits(rows) }
+  claim if result is some(field) {
+    field.signals == old signals and field.suits(rows) and not field.is_pinned
+  }
 
   var has_idle_code = false
   for row in rows {
@@ -38,22 +40,49 @@ pub spec fn Field.can_hold(self, on: BitSet) -> Bool {
   used == 1 or (used == 0 and @has_idle_code)
 }
 
-// It has a code for every row, and an idle code only if some row needs one.
+// It has a code for every row, and an idle code only if it's pinned or some row needs one.
 pub spec fn Field.suits(self, rows: [Row]) -> Bool {
   (every row in rows { @can_hold(row.signals) })
     and (not @has_idle_code
+      or @is_pinned
       or any row in rows { @signals.count(signal => row.signals.has(signal)) == 0 })
 }
 
-// Each signal that a row uses has a place in a field, and there are no other places. So these
-// fields lose nothing, and have no code to spare.
+// Each pinned signal exists and is pinned once, and no row uses two of the same field.
+pub spec fn can_keep_pins(wide: Microcode) -> Bool {
+  are_pinned_once(wide.pinned_fields, wide.signal_count)
+    and every signals in wide.pinned_fields { are_exclusive(signals, wide.rows) }
+}
+
+pub spec fn are_pinned_once(pinned_fields: [List<Size>], signal_count: Int) -> Bool {
+  every index, signals in pinned_fields {
+    signals.all_distinct(signal => signal) and every signal in signals {
+      signal < signal_count and every earlier in 0..index { not pinned_fields[earlier].has(signal) }
+    }
+  }
+}
+
+// The pinned fields come first and in order, each with code 0 and then just its own signals. No
+// other field has one of those.
+pub spec fn keeps_pins(fields: [Field], wide: Microcode) -> Bool {
+  fields.size >= wide.pinned_fields.size and every index, field in fields {
+    if index < wide.pinned_fields.size {
+      field.is_pinned and field.has_idle_code and field.signals == wide.pinned_fields[index]
+    } else {
+      not field.is_pinned and every signal in field.signals { not wide.is_pinned(signal) }
+    }
+  }
+}
+
+// Each signal that a row uses or that's pinned has a place in a field, and there are no other
+// places. So these fields lose nothing, and have no code to spare but the pinned ones.
 pub spec fn is_grouping(fields: [Field], wide: Microcode) -> Bool {
   (every field in fields { field.suits(wide.rows) })
     and (every signal in 0..wide.signal_count {
       not wide.uses(signal) or any field in fields { field.signals.has(signal) }
     })
-    and fields.sum(field => Int(field.signals.size))
-      == range_list(0, wide.signal_count).count(signal => wide.uses(signal))
+    and fields.sum(field => Int(field.signals.size)) == range_list(0, wide.signal_count)
+      .count(signal => wide.uses(signal) or wide.is_pinned(signal))
 }
 
 // The bits that it takes to write the field's last code.

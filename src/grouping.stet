@@ -8,8 +8,10 @@ part grouping/graph, grouping/search, proofs/grouping
 import bitset { BitSet }
 import parallel
 import random
-import ./fields { Field, are_exclusive, is_grouping, width_of }
-import ./microcode { Microcode, are_below }
+import ./fields {
+  Field, are_exclusive, are_pinned_once, can_keep_pins, is_grouping, keeps_pins, width_of,
+}
+import ./microcode { Microcode, are_below, is_among }
 import ./rom { digit_count, digits_at_most }
 
 // The number of searches is fixed, and so are their seeds, so each run finds the same fields.
@@ -22,10 +24,10 @@ const first_temperature = 0.1
 // Returns the pinned fields, and then fields for all the other signals that some row uses, in the
 // order of their first signals.
 pub fn group_signals(wide: Microcode) -> List<Field> {
-  proved require wide.is_valid(), wide.is_countable()
+  proved require wide.is_valid(), wide.is_countable(), can_keep_pins(wide)
   claim never panics
   claim every field in result { are_exclusive(field.signals, wide.rows) }
-  claim is_grouping(result, wide)
+  claim is_grouping(result, wide) and keeps_pins(result, wide)
 
   graph = Graph.of(wide)
   seeds = List.filled_by(search_count, seed => seed)
@@ -33,7 +35,9 @@ pub fn group_signals(wide: Microcode) -> List<Field> {
   best = plans.min_by(plan => plan.width) else panic("there's at least one search")
 
   pinned = wide.pinned_fields.map(signals => Field.pinned(signals))
-  pinned + fields_of(graph, best.group_of, wide)
+  grouped = fields_of(graph, best.group_of, wide)
+  proof pinned_and_grouped(pinned, grouped, wide)
+  pinned + grouped
 }
 
 // Returns a field for each group.
@@ -41,7 +45,11 @@ fn fields_of(graph: Graph, group_of: [Size?], wide: Microcode) -> List<Field> {
   proved require is_solution(group_of, graph),
     every row in wide.rows { are_recorded(row.signals, graph.clashes) }
   claim never panics
-  claim every field in result { field.suits(wide.rows) }
+  claim every field in result { field.suits(wide.rows) and not field.is_pinned }
+  claim every field in result {
+    every signal in field.signals { graph.signals.has(signal) }
+  }
+
   claim every signal in graph.signals {
     any field in result { field.signals.has(signal) }
   }
@@ -68,8 +76,10 @@ fn fields_of(graph: Graph, group_of: [Size?], wide: Microcode) -> List<Field> {
   entries = groups.entry_list()
   var found = List<Field>()
   for at, entry in entries {
-    invariant found.size == at
-      and every i, field in found { field.signals == entries[i].value and field.suits(wide.rows) }
+    invariant found.size == at and every i, field in found {
+      field.signals == entries[i].value and field.suits(wide.rows) and not field.is_pinned
+    }
+
     invariant found.sum(field => Int(field.signals.size))
       == entries[..at].sum(each => Int(each.value.size))
 

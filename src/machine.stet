@@ -1,6 +1,7 @@
 // Reads a machine's file, which has its datapath and its wide microcode. README.md has the format.
 import bitset { BitSet }
 import ./datapath { Datapath, all_ones, read_new_name }
+import ./fields { are_pinned_once, can_keep_pins }
 import ./microcode { Microcode, Row, Successor, are_below }
 import ./source { Line, Mistake }
 
@@ -15,6 +16,7 @@ pub type Machine {
   pub readonly opcodes: Map<Text, u64>,  // By the instruction's name.
 }
   claim @microcode.is_valid() and @microcode.signal_count == @datapath.signals.size
+  claim can_keep_pins(@microcode)
   claim every part in @conditions { part < @datapath.parts.size }
 
   // It starts at a row, and can't run off the end of its store.
@@ -75,6 +77,11 @@ type Reader {
   claim if @dispatch is some(dispatch) {
     dispatch.part < @datapath.parts.size
       and @datapath.parts[dispatch.part].width <= max_opcode_width
+  }
+
+  claim are_pinned_once(@field_lines.map(field => field.signals), @datapath.signals.size)
+  claim every field in @field_lines {
+    every signal in field.signals { @pinned.has(signal) }
   }
 
   // Each instruction has an opcode that fits, and a label.
@@ -252,6 +259,10 @@ fn Reader.finish(self) -> Machine {
 // Fails if the row uses two signals of a pinned field, since no code stands for both. The field's
 // line may be below the row, so this waits for the end of the file.
 fn Reader.check_pinned_fields(self, draft: Draft) {
+  claim succeeds == every field in @field_lines {
+    field.signals.count(signal => draft.signals.has(signal)) <= 1
+  }
+
   for field in @field_lines {
     if field.signals.count(signal => draft.signals.has(signal)) <= 1 { continue }
     used = field.signals.filter(signal => draft.signals.has(signal))

@@ -33,7 +33,11 @@ pub spec fn Microcode.is_valid(self) -> Bool {
 }
 
 pub spec fn Microcode.is_pinned(self, signal: Int) -> Bool {
-  any signals in @pinned_fields { signals.has(signal) }
+  any field in @pinned_fields { is_among(signal, field) }
+}
+
+pub spec fn is_among(signal: Int, signals: [Size]) -> Bool {
+  any each in signals { each == signal }
 }
 
 // Every size that packing works out fits in a Size. Only a wide store of petabytes breaks this.
@@ -132,6 +136,18 @@ pub fn Microcode.bit_count(self) -> Size {
 
 pub spec fn Microcode.uses(self, signal: Int) -> Bool {
   any row in @rows { row.signals.has(signal) }
+}
+
+pub fn Microcode.pinned_signals(self) -> BitSet {
+  claim never panics
+  claim every signal: Int { result.has(signal) == @is_pinned(signal) }
+
+  var pinned = BitSet.new()
+  for field in @pinned_fields {
+    for signal in field { pinned.add(signal) }
+  }
+
+  pinned
 }
 
 // Returns the number of rows that use each signal.

@@ -5,7 +5,9 @@
 // in a word of the second table, which the row points to and may share with others.
 import bitset { BitSet }
 import ./chips { Chip }
-import ./fields { Field, are_exclusive, grouping_is_no_wider, is_grouping, total_digits }
+import ./fields {
+  Field, are_exclusive, can_keep_pins, grouping_is_no_wider, is_grouping, keeps_pins, total_digits,
+}
 import ./grouping
 import ./microcode { Microcode, Row, Successor, step_number, target_number }
 import ./rom { Rom, Slot, most_digits, widest }
@@ -37,10 +39,11 @@ pub type Store {
 pub fn pack(wide: Microcode) -> Store {
   // This is `is_countable`, which only proofs can call.
   require (wide.rows.size + 1) * (wide.signal_count + 256) <= 1 << 55
-  proved require wide.is_valid()
+  proved require wide.is_valid(), can_keep_pins(wide)
   claim never panics
   claim terminates
   claim result.stands_for(wide)
+  claim keeps_pins(result.fields, wide) and result.fits_decoders(wide)
   claim result.first.word_count == wide.rows.size
   claim every address, row in wide.rows { is_same_row(result.expand(address), row) }
   claim every opcode, address in wide.dispatch_table { result.dispatch.word(opcode) == address }
@@ -74,10 +77,11 @@ pub fn pack(wide: Microcode) -> Store {
 // Packs into the same fields as `pack`, but for the fewest chips and then the fewest bits.
 pub fn pack_for(wide: Microcode, chip: Chip) -> Store {
   require (wide.rows.size + 1) * (wide.signal_count + 256) <= 1 << 55
-  proved require wide.is_valid()
+  proved require wide.is_valid(), can_keep_pins(wide)
   claim never panics
   claim terminates
   claim result.stands_for(wide)
+  claim keeps_pins(result.fields, wide) and result.fits_decoders(wide)
   claim every address, row in wide.rows { is_same_row(result.expand(address), row) }
   claim every opcode, address in wide.dispatch_table { result.dispatch.word(opcode) == address }
   claim result.fields == pack(wide).fields
@@ -186,6 +190,18 @@ pub spec fn Store.stands_for(self, wide: Microcode) -> Bool {
   @first.word_count == wide.rows.size
     and (every address, row in wide.rows { @has_row(address, row) })
     and @dispatch.lists(wide.dispatch_table)
+}
+
+// A decoder that was soldered from a `field` line, and is fed that field's bits, turns on just the
+// row's signals. It never gets a code that it doesn't have.
+pub spec fn Store.fits_decoders(self, wide: Microcode) -> Bool {
+  every index, signals in wide.pinned_fields {
+    every address, row in wide.rows {
+      code = @number(index, address)
+      0 <= code <= signals.size
+        and every at, signal in signals { row.signals.has(signal) == (code == at + 1) }
+    }
+  }
 }
 
 // Its columns and its dispatch table are no larger than its fields and the microcode call for, and

@@ -43,7 +43,7 @@ fn Graph.of(wide: Microcode) -> Graph {
 
   // A signal's count is above 0 just when some row uses it.
   prove every signal, count in use_counts { (count > 0) == wide.uses(signal) }
-  pinned = BitSet.of(wide.pinned_fields.flat_map(field => field))
+  pinned = wide.pinned_signals()
   signals = all_signals.filter(signal => use_counts[signal] > 0 and not pinned.has(signal))
   prove signals == all_signals.filter(signal => wide.uses(signal) and not wide.is_pinned(signal))
   prove all_signals == range_list(0, wide.signal_count)
