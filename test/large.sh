@@ -43,3 +43,25 @@ awk 'BEGIN {
 }' > machine
 timeout 50 "$PROGRAM" machine > out
 grep -q '^one level  4001 x 25 ' out
+
+# Many rows, with half of their fields pinned in reverse.
+machine 65536 64 15 8000 > machine
+awk 'BEGIN {
+  for (s = 479; s >= 0; s--) printf "%s s%d%s", (s % 15 == 14 ? "field" : ""), s, (s % 15 ? "" : "\n")
+}' >> machine
+timeout 50 "$PROGRAM" machine program --chip 65536x8 --images pinned > out
+[ "$(grep -c ' pinned ' out)" -eq 32 ]
+grep -q ' pinned  *0=(none) 1=s14 2=s13 .* 15=s0$' out
+grep -q '^Wrote ' out
+
+# One pinned field of 60,000 signals, of which most are never on.
+awk 'BEGIN {
+  for (s = 0; s < 60000; s++) print "signal s" s
+  printf "field"
+  for (s = 59999; s >= 0; s--) printf " s%d", s
+  print "\ntop:"
+  for (s = 0; s < 60000; s += 4) print "s" s
+  print "-> top"
+}' > machine
+timeout 50 "$PROGRAM" machine > out
+grep -q '^  bits 0-15  *pinned  *0=(none) 1=s59999 .* 60000=s0$' out
