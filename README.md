@@ -3,7 +3,8 @@
 Shrinks a processor's wide microcode. It encodes signals that are never on together as short fields,
 and moves repeated combinations to a second table if that saves bits. It prints the layout and the
 bits saved, and then runs test programs from both the wide and the packed control store. It can
-also pack for the chips that you can buy, and write an image for each.
+also keep the fields that are already wired, pack for the chips that you can buy, and write an image
+for each.
 
     stet build -o tmp/micropack
     tmp/micropack examples/campus8.machine examples/fibonacci.program
@@ -100,6 +101,25 @@ change together, so the row's other signals and its successor see their old valu
 uses one of `<< >> == != <` once, or one of `+ - & | ^` any number of times. It's worked out in 64
 unsigned bits, and cut to the width of whatever receives it. Numbers may start with `0x` or `0b`.
 
+### Fields that are already wired
+
+Any change to the rows can change the fields and their codes. Once a decoder is soldered, pin its
+field with a line in the machine's file:
+
+    field a_out b_out x_out
+
+The field then holds just those signals. Code 0 is none, and they take the codes from 1 in the
+line's order, even if every row uses the field or one of them is never on. The layout shows it as:
+
+    bits 0-1  pinned  0=(none) 1=a_out 2=b_out 3=x_out
+
+A file may have any number of these lines, each anywhere below the signals that it names. A signal
+can be pinned only once, and a row that uses two signals of one pinned field is refused. The other
+signals are grouped among themselves.
+
+A pin fixes the codes and not the place, so a pinned field may move to the second table like any
+other. In each table the pinned fields come first, in the order of their lines.
+
 ## A program's file
 
     expect 1 2 3 4    # what it should print, if you want that checked
@@ -119,8 +139,10 @@ The proofs trust Stet's libraries, and assume that memory doesn't run out.
   wide version would take petabytes, which stops the command.
 - Every row, read back from the packed bits, has exactly its original signals and successor. Every
   opcode has its original first row. Writing a number into a table changes no other.
-- No row uses two signals of the same field. Each signal that's used has one code, and a field has a
-  code for "none" only if some row needs it.
+- No row uses two signals of the same field. Each signal that's used or pinned has one code, and a
+  field has a code for "none" only if it's pinned or some row needs it.
+- A pinned field has just its own signals, and no other field has any of them. In every row, its
+  bits hold the code that it gives to the signal that's on, or 0 if none is.
 - The packed size is the sum of the first, second and dispatch tables, and no row depends on a bit
   outside them.
 - The wide size is the dispatch table plus, in each row, a bit for each signal and enough bits for
@@ -130,8 +152,8 @@ The proofs trust Stet's libraries, and assume that memory doesn't run out.
   size is worked out from the rows and the fields, and is that of the store that's built otherwise.
 
 **Proved of packing for a chip.**
-- It too ends without a panic, and keeps every row and every opcode's first row. Its fields are
-  those without `--chip`, and it never has more bits than the wide version.
+- It too ends without a panic, and keeps every row, every opcode's first row and every pinned code.
+  Its fields are those without `--chip`, and it never has more bits than the wide version.
 - It never takes more chips than the wide version, one level or the layout without `--chip`. A
   second level is used only if it takes both fewer chips and fewer bits than one.
 - Every bit of every table is on one of the chips that are counted, and no chip is given more words
@@ -142,7 +164,8 @@ The proofs trust Stet's libraries, and assume that memory doesn't run out.
 
 **Proved of reading and running.**
 - No file makes the reader or the assembler panic. In a machine that's accepted, every successor and
-  every opcode leads to a row. A program that's accepted fits in the memory.
+  every opcode leads to a row, no signal is pinned twice, and no row uses two signals of a pinned
+  field. A program that's accepted fits in the memory.
 - Such a program runs on either version without a panic, and both versions hand the emulator the
   same signals and successor for a row. Each operator gives the right 64-bit result.
 - A program passes exactly when its run on the wide version and its run on the packed one end in the
@@ -162,6 +185,8 @@ expanded and compared with its original, and each field is compared with every r
   printout alone, and works out each size and the saving from the machine that was written.
 - The list of chips, with its names, order and sums, and the files. For random machines, a test
   rebuilds every row from just the printout and the files.
+- That a pinned field is read as its line gives it, is printed with those codes, and comes first in
+  its table. About half of the random machines in those tests have pinned fields.
 - That a run leaves all of its images or none. Tests fill the disk, fail each change to it in turn,
   and have several runs write to one folder at once.
 - That the chips are the fewest for those fields. The search goes through every choice of what to
