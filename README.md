@@ -120,6 +120,9 @@ signals are grouped among themselves.
 A pin fixes the codes and not the place, so a pinned field may move to the second table like any
 other. In each table the pinned fields come first, in the order of their lines.
 
+A condition can't be pinned. The conditions take the step codes from 3, in the order that the rows
+first test them, so check the layout's `step` line after you change a row that has an `if`.
+
 ## A program's file
 
     expect 1 2 3 4    # what it should print, if you want that checked
@@ -132,46 +135,48 @@ leaves both versions with the same output, cycle count, registers and memory.
 
 ## What's proved, checked and tested
 
-The proofs trust Stet's libraries, and assume that memory doesn't run out.
+The proofs trust Stet's libraries, and assume that memory doesn't run out. They cover the steps of
+the work, such as packing for a chip or running a program. It's only tested that the command uses
+the chip, the programs and the folder that you named, and prints or saves what each step gives it.
 
-**Proved of packing,** for the rows as they were read.
-- Every machine gets packed: packing ends, and never panics. That leaves out only a machine whose
-  wide version would take petabytes, which stops the command.
+**Proved of packing,** for the rows and `field` lines as they were read.
+- Packing always ends, and never crashes, unless the wide version would take petabytes.
 - Every row, read back from the packed bits, has exactly its original signals and successor. Every
-  opcode has its original first row. Writing a number into a table changes no other.
-- No row uses two signals of the same field. Each signal that's used or pinned has one code, and a
-  field has a code for "none" only if it's pinned or some row needs it.
+  opcode has its original first row.
+- No row uses two signals of the same field. Each signal that's used or pinned has just one code, in
+  one field. A field has a code for "none" only if it's pinned or some row needs it.
 - A pinned field has just its own signals, and no other field has any of them. In every row, its
-  bits hold the code that it gives to the signal that's on, or 0 if none is.
+  bits hold the pinned code of the signal that's on, or 0 if none is.
 - The packed size is the sum of the first, second and dispatch tables, and no row depends on a bit
   outside them.
 - The wide size is the dispatch table plus, in each row, a bit for each signal and enough bits for
-  the largest step code and the largest target. The packed store is never larger. The step codes are
-  fixed, so a machine that doesn't use them all might do with fewer bits.
-- A second level is used only if the store is then smaller than one level of the same fields. That
-  size is worked out from the rows and the fields, and is that of the store that's built otherwise.
+  the largest step code and the largest target. The packed store is never larger. Both versions keep
+  step codes for next, goto and dispatch, so a machine that lacks one might do with fewer bits.
+- A second level is used only if the store is then smaller than with one level of the same fields.
 
 **Proved of packing for a chip.**
-- It too ends without a panic, and keeps every row, every opcode's first row and every pinned code.
-  Its fields are those without `--chip`, and it never has more bits than the wide version.
+- This too ends without a crash, and keeps every row, every opcode's first row and every pinned
+  code. The fields are the same as without `--chip`, and the store never has more bits than the wide
+  version.
 - It never takes more chips than the wide version, one level or the layout without `--chip`. A
   second level is used only if it takes both fewer chips and fewer bits than one.
 - Every bit of every table is on one of the chips that are counted, and no chip is given more words
-  or bits than it has. A store that needs over 1,000 isn't listed.
+  or bits than it has. No more than 1,000 chips are ever listed.
 - An image has the chip's size. Each of its words has the bits of the table that the chip is given,
   and every other bit is 1. Putting those bytes in the right file is only tested.
-- No file is changed until the folder has been checked, and every program has run and passed.
+- No image is written until there have been as many test runs as programs, and all have passed. Only
+  writing the images changes any file.
 
 **Proved of reading and running.**
-- No file makes the reader or the assembler panic. In a machine that's accepted, every successor and
-  every opcode leads to a row, no signal is pinned twice, and no row uses two signals of a pinned
-  field. A program that's accepted fits in the memory.
-- Such a program runs on either version without a panic, and both versions hand the emulator the
-  same signals and successor for a row. Each operator gives the right 64-bit result.
-- A program passes exactly when its run on the wide version and its run on the packed one end in the
-  same state, halted, with the output that it expects. There are as many trials as programs, and
-  the command counts as a success exactly when they all pass.
-- No file is read once printing has begun.
+- No text in a machine's or a program's file can crash the code that reads it.
+- In a machine that's accepted, every successor and every opcode leads to a row, no signal is pinned
+  twice, and no row uses two signals of a pinned field.
+- A program that's accepted fits in the memory, and runs on either version without a crash. Both
+  versions give the same signals and successor for a row. Each operator gives the right 64-bit
+  result.
+- A program passes exactly when both versions halt in the same state, with any output that it
+  expects. If no error stops the command, it succeeds exactly when all of its test runs pass.
+- The machine and the programs are loaded before any of the layout is printed.
 
 **Also checked on every run,** though it's proved that these checks pass: each packed row is
 expanded and compared with its original, and each field is compared with every row.
@@ -187,6 +192,7 @@ expanded and compared with its original, and each field is compared with every r
   rebuilds every row from just the printout and the files.
 - That a pinned field is read as its line gives it, is printed with those codes, and comes first in
   its table. About half of the random machines in those tests have pinned fields.
+- That a folder with files in it is refused, and so that none of them is overwritten.
 - That a run leaves all of its images or none. Tests fill the disk, fail each change to it in turn,
   and have several runs write to one folder at once.
 - That the chips are the fewest for those fields. The search goes through every choice of what to
@@ -196,6 +202,6 @@ expanded and compared with its original, and each field is compared with every r
   the second level. So a smaller layout may exist, even one with a second level where none was used.
   On the small cases in the tests, each search finds the best answer that trying everything does.
 - How long it takes. The example is packed at once. 65,536 rows of 960 signals take from about a
-  second, if the rows repeat and the signals fall into clear fields, to half a minute if they're
+  second, if the rows repeat and the signals fall into clear fields, to about a minute if they're
   random. Time and memory can grow with the square of the number of signals. `--chip` searches a
   second time, and can take about twice as long, and a second more.
