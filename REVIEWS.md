@@ -46,3 +46,47 @@ I made four slips in a copy, and every claim of the command's `run` was still pr
 first program in place of each of the others, ignored `--chip` when packing, accepted a folder that
 had files in it, and read a file after it had begun to print. README.md called the opposite of each
 proved, or could be read that way. The committed program has none of these faults.
+
+## 2027-01-09, of fab64af: no bug found
+
+This is a second look at the same code, in the places that the review above left.
+
+### What I tried
+- 2,000 random machines with registers, buses, wires, memory and every operator, at widths up to 64,
+  against a separate emulator. The outputs, cycle counts and exit codes all matched. Three quarters
+  were also given to a build from before the ticket, and the rest were run again on one core. Every
+  printout was the same, byte for byte.
+- 3,000 random programs for the example, which use all 60 of its instructions, against a model of
+  the instructions that has no microcode. All printed what they should.
+- 2,000 machines of 10 to 20 pinned fields and 64 to 1,000 rows, against every choice of what to
+  move. With `--chip`, it always found the fewest chips, and then bits. Without it, see question 7.
+- About 55 odd command lines, and 30 odd programs. `--max-cycles` at, above and below a program's
+  last cycle. 5,000 programs with one that fails, which stopped the images.
+- 16 paths for `--images` with dots and links, few file descriptors, and a slow non-blocking pipe.
+  The machine's file overwritten during a run, and the folder removed or replaced by a file or a
+  link. No file was lost, and no partial set of images was left.
+- A program of 2^24 words on one line, one with a million labels, 65,536 instructions, and random
+  stores up to 131,072 rows or 2,000 signals. Each took under 7 s. But on a machine with 500 wires,
+  a program that never halts took 72 s to be reported.
+
+### For the owner to decide
+The six questions above are still open. None of these breaks the spec or the ticket either.
+
+7. **Should the search for a second table look harder?** README.md says that it may miss the best,
+   and the miss can be large. Write 512 rows of 88 bits, of which the first 24 are one of 128 random
+   words, and the rest are random. Moving those 24 gives about 39,900 bits. On 6 of 10 such machines
+   it reported 45,248 or 45,504, though `--chip 256x8` found the smaller layout each time. With the
+   signals shuffled, `--chip 256x8` listed 23 chips on 4 of 5, where 21 would do. NOTES.md says "the
+   fewest chips" without README.md's warning. Small machines do far better: it missed on 54 of the
+   2,000 above, by 4% at most. Once it used no second table, where one saves 48 of 3,200 bits.
+8. **Should a program with no `expect` pass, whatever it ran?** This widens question 4. `#` starts a
+   comment, and nothing knows that an instruction takes a number. So on the example, the three lines
+   `lda_i #5`, `out` and `hlt` load `out` as the number, print nothing, and are reported as passed.
+9. **Should an instruction's name work when the opcode is only part of a word?** Many homemade
+   machines have one like `wire op 4 = ir >> 4`. A name always assembles to the bare opcode, so
+   there `lda v`, `out` and `hlt` all run as opcode 0, with no warning. Mine was reported as not
+   halting. Written as numbers, `0x13 0xe0 0xf0 7`, the same program passes.
+10. **Should it say that it's waiting for the folder?** Under `flock DIR`, a run with `--images DIR`
+    prints its layout and then waits silently for that lock, until it's stopped.
+
+One blemish: the last count has a comma on only one side, as in `4999 of 5,000 programs passed.`
