@@ -820,3 +820,101 @@ test "a mistake about a pinned field ends it with 2, before anything is printed"
       == CommandResult { exit_code: 2, stderr: "micropack: bad.machine:{mistake}\n" }
   })
 }
+
+test "conditions take their step codes in the order that they're declared" with scenarios {
+  flags = """
+    register zero 1
+    register carry 1
+    signal add
+    signal store
+    top:
+      add -> done if carry
+      store -> top if zero
+    done: add -> top
+
+    """
+
+  stdout = """
+    First table: 3 words of 6 bits
+      bit 0     field   0=add 1=store
+      bits 1-3  step    1=goto 3=if(zero) 4=if(carry)
+      bits 4-5  target  the row that goto and if lead to
+
+    There's no second table, since none was found that saves bits.
+
+    Version    Words x width  Bits
+    wide       3 x 7            21
+    one level  3 x 6            18
+    Saved 3 of 21 bits (14.3%).
+
+    first 0 101000
+    first 1 000111
+    first 2 000010
+
+    """
+
+  with_tool(() => {
+    scenarios.write_file("flags.machine", flags)
+    expect run_command("--tables flags.machine") == CommandResult { stdout }
+  })
+}
+
+test "that goes for buses and wires too, and one that no row tests has no code" with scenarios {
+  mixed = """
+    register n 4
+    bus ready 1
+    wire unused 1 = n == 9
+    wire small 1 = n < 3
+    register done 1
+    signal up: n = n + 1
+    signal show: print n
+    signal poll: ready = 1
+    signal stop: halt
+    field up show poll stop
+    top:
+      up -> end if done
+      show -> top if small
+      poll -> end if ready
+      -> top
+    end: stop -> end
+
+    """
+
+  stdout = """
+    First table: 5 words of 9 bits
+      bits 0-2  pinned  0=(none) 1=up 2=show 3=poll 4=stop
+      bits 3-5  step    1=goto 3=if(ready) 4=if(small) 5=if(done)
+      bits 6-8  target  the row that goto and if lead to
+
+    There's no second table, since none was found that saves both chips and bits.
+
+    Version    Words x width  Bits  Chips
+    wide       5 x 10           50      2
+    one level  5 x 9            45      2
+    Saved 5 of 50 bits (10.0%).
+
+    Chips to buy: 2 of 8 x 8
+    first-0-0: words 0-4, bits 0-7, sum 0377
+    first-0-1: words 0-4, bits 8-8, sum 07f6
+
+    first 0 100101001
+    first 1 000100010
+    first 2 100011011
+    first 3 000001000
+    first 4 100001100
+
+    count.program: passed
+      wide    halted after 8 cycles, and printed 1 2 3
+      packed  halted after 8 cycles, and printed 1 2 3
+
+    1 of 1 program passed.
+
+    """
+
+  with_tool(() => {
+    scenarios.write_file("mixed.machine", mixed)
+    scenarios.write_file("count.program", "expect 1 2 3\n")
+    expect run_command("--tables --chip 8x8 mixed.machine count.program")
+      == CommandResult { stdout }
+  })
+}

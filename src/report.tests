@@ -134,6 +134,12 @@ test "the example's pinned fields keep their codes when a row is added" {
   check_printout(text)
 }
 
+test "the example's conditions keep their codes when an earlier row tests the other one" {
+  nop = each("-> fetch", "-> fetch if carry\n-> fetch")
+  loaded = machine.parse(campus8.utf8_lossy().replace("nop 0x01: -> fetch", "nop 0x01: {nop}"))
+  expect layout(loaded, store.pack(loaded.microcode)).contains(" 3=if(zero) 4=if(carry)\n")
+}
+
 fn digits(number: Int) -> Int {
   if number == 0 { 0 } else { number.to_radix(2, 1).size }
 }
