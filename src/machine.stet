@@ -19,6 +19,15 @@ pub type Machine {
   claim can_keep_pins(@microcode)
   claim every part in @conditions { part < @datapath.parts.size }
 
+  // The conditions are the parts that some row tests, in the order that they're declared. So
+  // nothing else about the rows can change a step code.
+  claim every condition, part in @conditions {
+    every earlier in 0..condition { @conditions[earlier] < part }
+  }
+  claim every condition in 0..@conditions.size {
+    any row in @microcode.rows { row.successor is :branch(tested, _) and tested == condition }
+  }
+
   // It starts at a row, and can't run off the end of its store.
   claim @microcode.rows.size > 0
   claim every address, row in @microcode.rows {

@@ -207,6 +207,16 @@ fn check_pinned_fields(printout: Str, blueprint: Blueprint) {
   expect Set.of(names).size == names.size
 }
 
+// The parts that some row tests have the step codes from 3, in the order that they're declared.
+fn check_conditions(printout: Str, blueprint: Blueprint) {
+  tested = blueprint.parts.filter(part => {
+    blueprint.rows.any(row => row.arrow is :branch(_, name) and name == part.name)
+  })
+
+  expect printout.words().filter(word => word.contains("=if(")).map(word => Text(word))
+    == List.filled_by(tested.size, at => "{3 + at}=if({tested[at].name})")
+}
+
 // Returns the size on a version's line, if it has one. That has to be the sum of its tables.
 fn printed_size(printout: Str, version: Str) -> Int? {
   line = try printout.lines().first_where(each => each.starts_with(version))
@@ -226,6 +236,7 @@ test "the printout keeps every rule for the machine that was written" (seed: u32
 
   check_headings(printout)
   check_pinned_fields(printout, blueprint)
+  check_conditions(printout, blueprint)
   expect printout.lines()
       .filter_map(line => line.strip_prefix("  the first row for each value of "))
       .join("")
@@ -334,6 +345,7 @@ test "chips that are burned from the images, and wired as printed, hold the mach
   printout = printed + burned_contents(printed, chip)
   check_headings(printout)
   check_pinned_fields(printout, blueprint)
+  check_conditions(printout, blueprint)
   for address, row in blueprint.rows { expect read_row(printout, address) == written_row(row) }
   for opcode, address in blueprint.dispatch_table() {
     expect "0{word_in(printout, "dispatch", opcode)}".parse_digits(2) == address
