@@ -20,13 +20,15 @@
 10. In every layout that's printed and every image that's written, a pinned signal has the code that
     its line gives it.
 11. No other signal ever joins a pinned field.
+12. A condition's step code depends only on which conditions are tested, and the order of their
+    declarations.
 
 ## Other rules
 - The machine's file describes the processor. None is built in.
 - A field's decoder isn't a table, and takes no bits or chips. The dispatch table is one, and is
   counted in every version.
-- Step codes are fixed: 0 is next, 1 is goto, 2 is dispatch, and each condition has one from 3 up,
-  even in a machine that lacks one of the first three.
+- Step code 0 is next, 1 is goto and 2 is dispatch. The conditions start at 3, even in a machine
+  that lacks one of those.
 - The searches make a fixed effort, so the order of the `signal` lines can change the size.
 - The same file and the same chip always give the same layout.
 - A size in bits counts the words that are used, and isn't rounded up to a chip's. The dispatch

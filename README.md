@@ -120,8 +120,10 @@ signals are grouped among themselves.
 A pin fixes the codes and not the place, so a pinned field may move to the second table like any
 other. In each table the pinned fields come first, in the order of their lines.
 
-A condition can't be pinned. The conditions take the step codes from 3, in the order that the rows
-first test them, so check the layout's `step` line after you change a row that has an `if`.
+A condition can't be pinned. The conditions take the step codes from 3, in the order that their
+registers, buses and wires are declared, and one that no row tests has no code. So starting or
+ceasing to test one moves the codes of those that are declared below it. No other change to the rows
+moves any.
 
 ## A program's file
 
@@ -171,6 +173,8 @@ the chip, the programs and the folder that you named, and prints or saves what e
 - No text in a machine's or a program's file can crash the code that reads it.
 - In a machine that's accepted, every successor and every opcode leads to a row, no signal is pinned
   twice, and no row uses two signals of a pinned field.
+- Its conditions are just the registers, buses and wires that some row tests, and take their step
+  codes in the order that those were read.
 - A program that's accepted fits in the memory, and runs on either version without a crash. Both
   versions give the same signals and successor for a row. Each operator gives the right 64-bit
   result.
@@ -192,6 +196,7 @@ expanded and compared with its original, and each field is compared with every r
   rebuilds every row from just the printout and the files.
 - That a pinned field is read as its line gives it, is printed with those codes, and comes first in
   its table. About half of the random machines in those tests have pinned fields.
+- That the conditions are printed with their codes, in the order of their lines in the file.
 - That a folder with files in it is refused, and so that none of them is overwritten.
 - That a run leaves all of its images or none. Tests fill the disk, fail each change to it in turn,
   and have several runs write to one folder at once.

@@ -62,7 +62,7 @@ pub fn parse(text: Str) -> Machine fails Mistake {
 // A label can be used above its row, so uses are looked up at the end.
 type LabelUse { name: Text, line: Size }
 type Label { address: Size, line: Size }
-type Arrow = next | dispatch | goto(LabelUse) | branch(condition: Size, target: LabelUse)
+type Arrow = next | dispatch | goto(LabelUse) | branch(part: Size, target: LabelUse)
 type Draft { signals: BitSet, arrow: Arrow, line: Size }
 type Dispatch { part: Size, otherwise: LabelUse }
 type FieldLine { signals: List<Size>, line: Size }
@@ -71,7 +71,6 @@ type Reader {
   datapath: Datapath = Datapath.new(),
   drafts: List<Draft> = [],
   labels: Map<Text, Label> = Map(),
-  conditions: List<Size> = [],
   dispatch: Dispatch? = none,
   instructions: Map<u64, Text> = Map(),  // By opcode.
   field_lines: List<FieldLine> = [],
@@ -79,10 +78,9 @@ type Reader {
 }
   claim every draft in @drafts { are_below(draft.signals, @datapath.signals.size) }
   claim every draft in @drafts {
-    can_follow(draft.arrow, @conditions.size, @dispatch is not none)
+    can_follow(draft.arrow, @datapath.parts.size, @dispatch is not none)
   }
   claim every _, label in @labels { label.address <= @drafts.size }
-  claim every part in @conditions { part < @datapath.parts.size }
   claim if @dispatch is some(dispatch) {
     dispatch.part < @datapath.parts.size
       and @datapath.parts[dispatch.part].width <= max_opcode_width
@@ -101,11 +99,11 @@ type Reader {
   }
 
 // What an arrow depends on has been read.
-spec fn can_follow(arrow: Arrow, condition_count: Int, has_dispatch: Bool) -> Bool {
+spec fn can_follow(arrow: Arrow, part_count: Int, has_dispatch: Bool) -> Bool {
   match arrow {
     :next | :goto(_) => true
     :dispatch => has_dispatch
-    :branch(condition, _) => condition < condition_count
+    :branch(part, _) => part < part_count
   }
 }
 
@@ -205,8 +203,10 @@ fn Reader.read_bits(self, edit line: Line) -> BitSet {
   signals
 }
 
-fn Reader.read_arrow(edit self, edit line: Line) -> Arrow {
-  claim if succeeds { can_follow(result, @conditions.size, @dispatch is not none) }
+fn Reader.read_arrow(self, edit line: Line) -> Arrow {
+  claim if succeeds {
+    can_follow(result, @datapath.parts.size, @dispatch is not none)
+  }
 
   if line.eat("next") { return :next }
   if line.eat("dispatch") {
@@ -216,10 +216,7 @@ fn Reader.read_arrow(edit self, edit line: Line) -> Arrow {
 
   target = read_label_use(edit line)
   if not line.eat("if") { return :goto(target) }
-  part = @datapath.read_part(edit line)
-  if @conditions.find(part) is some(condition) { return :branch(condition, target) }
-  @conditions.push(part)
-  :branch(@conditions.size - 1, target)
+  :branch(@datapath.read_part(edit line), target)
 }
 
 fn read_label_use(edit line: Line) -> LabelUse {
@@ -240,15 +237,16 @@ fn Reader.finish(self) -> Machine {
     }
   }
 
+  conditions = @tested_parts()
   var rows = List<Row>()
   for at, draft in @drafts {
     invariant rows.size == at
     invariant every i, row in rows {
-      row.signals == @drafts[i].signals and @leads_to(@drafts[i].arrow, row.successor)
+      row.signals == @drafts[i].signals and @leads_to(@drafts[i].arrow, row.successor, conditions)
     }
 
     @check_pinned_fields(draft)
-    rows.push(Row { signals: draft.signals, successor: @successor(draft.arrow) })
+    rows.push(Row { signals: draft.signals, successor: @successor(draft.arrow, conditions) })
   }
 
   Machine {
@@ -259,10 +257,32 @@ fn Reader.finish(self) -> Machine {
       dispatch_table: @dispatch_table(),
       pinned_fields: @field_lines.map(field => field.signals),
     },
-    conditions: @conditions,
+    conditions,
     opcode_part: @dispatch?.part,
     opcodes,
   }
+}
+
+// Returns the parts that some row tests, in the order that they're declared.
+fn Reader.tested_parts(self) -> List<Size> {
+  claim every at, part in result {
+    every earlier in 0..at { result[earlier] < part }
+  }
+
+  claim every part: Size { result.has(part) == are_testing(@drafts, part) }
+
+  var parts = BitSet.new()
+  for done, draft in @drafts {
+    invariant every part: Int { parts.has(part) == are_testing(@drafts[..done], part) }
+
+    if draft.arrow is :branch(part, _) { parts.add(part) }
+  }
+
+  parts.list()
+}
+
+spec fn are_testing(drafts: [Draft], part: Int) -> Bool {
+  any draft in drafts { draft.arrow is :branch(tested, _) and tested == part }
 }
 
 // Fails if the row uses two signals of a pinned field, since no code stands for both. The field's
@@ -283,25 +303,30 @@ fn Reader.check_pinned_fields(self, draft: Draft) {
   }
 }
 
-// The successor is the arrow, with its label's row in place of the label.
-spec fn Reader.leads_to(self, arrow: Arrow, successor: Successor) -> Bool {
+// The successor is the arrow, with its label's row in place of the label, and its part's condition
+// in place of the part.
+spec fn Reader.leads_to(self, arrow: Arrow, successor: Successor, conditions: [Size]) -> Bool {
   match (arrow, successor) {
     (:next, :next) | (:dispatch, :dispatch) => true
     (:goto(used), :goto(target)) => @labels.get(used.name)?.address == target
-    (:branch(wanted, used), :branch(condition, target)) =>
-      condition == wanted and @labels.get(used.name)?.address == target
+    (:branch(part, used), :branch(condition, target)) =>
+      conditions.get(condition) == part and @labels.get(used.name)?.address == target
     else => false
   }
 }
 
-fn Reader.successor(self, arrow: Arrow) -> Successor {
-  claim if succeeds { @leads_to(arrow, result) }
+fn Reader.successor(self, arrow: Arrow, conditions: [Size]) -> Successor {
+  proved require arrow is not :branch(part, _) or conditions.has(part)
+  claim if succeeds { @leads_to(arrow, result, conditions) }
 
   match arrow {
     :next => :next
     :dispatch => :dispatch
     :goto(target) => :goto(@address(target))
-    :branch(condition, target) => :branch(condition, @address(target))
+    :branch(part, target) => {
+      condition = conditions.find(part) else panic("each part that's tested is a condition")
+      :branch(condition, @address(target))
+    }
   }
 }
 

@@ -34,10 +34,10 @@ test "rows have signals, labels and each kind of successor" {
   rows = machine.microcode.rows
   expect rows.map(row => row.signals.list()) == [[0, 2], [], [1], [], [2], [], []]
   expect rows.map(row => row.successor)
-    == [:dispatch, :branch(0, 6), :next, :next, :branch(1, 1), :branch(0, 0), :goto(0)]
+    == [:dispatch, :branch(1, 6), :next, :next, :branch(0, 1), :branch(1, 0), :goto(0)]
 
   expect machine.microcode.dispatch_table == [0, 1, 0, 1]
-  expect machine.conditions == [1, 0] and machine.opcode_part == 0
+  expect machine.conditions == [0, 1] and machine.opcode_part == 0
   expect machine.opcodes == Map.of_pairs([("one", u64(1)), ("three", 3)])
 }
 
