@@ -918,3 +918,41 @@ test "that goes for buses and wires too, and one that no row tests has no code" 
       == CommandResult { stdout }
   })
 }
+
+const sets: [u8] = embed "../test/machines/sets.machine"
+
+test "signals that are declared set by set get a field for each set" with scenarios {
+  var stdout = "First table: 512 words of 49 bits\n"
+  for index, letter in "abcdefghijkl".char_list() {
+    bits = "bits {4 * index}-{4 * index + 3}".pad_end(10)
+    codes = List.filled_by(15, at => "{at + 1}={letter}{at + 1}").join(" ")
+    stdout.add("  {bits}  field   0=(none) {codes}\n")
+  }
+
+  stdout.add("""
+      bit 48      step    0=next 1=goto
+      no bits     target  the row that goto and if lead to
+
+    There's no second table, since none was found that saves both chips and bits.
+
+    Version    Words x width    Bits  Chips
+    wide       512 x 181      92,672     23
+    one level  512 x 49       25,088      7
+    Saved 67,584 of 92,672 bits (72.9%).
+
+    Chips to buy: 7 of 512 x 8
+    first-0-0: words 0-511, bits 0-7, sum 7b8a
+    first-0-1: words 0-511, bits 8-15, sum 79fb
+    first-0-2: words 0-511, bits 16-23, sum 705d
+    first-0-3: words 0-511, bits 24-31, sum 7b78
+    first-0-4: words 0-511, bits 32-39, sum 795d
+    first-0-5: words 0-511, bits 40-47, sum 7c95
+    first-0-6: words 0-511, bits 48-48, sum fc01
+
+    """)
+
+  with_tool(() => {
+    scenarios.write_file("sets.machine", sets)
+    expect run_command("--chip 512x8 sets.machine") == CommandResult { stdout }
+  })
+}
