@@ -77,3 +77,61 @@ test "does as well as the fields that the rows were made from" {
 
   expect total_width(Microcode { signal_count: 8 * 7, rows, dispatch_table: [] }) <= 8 * 3
 }
+
+// Tries every run that can follow each cut of the signals before it, straight from the rows.
+fn best_cut_width(wide: Microcode) -> Int {
+  signals = List<Size>.filled_by(wide.signal_count, signal => signal).filter(signal => {
+    wide.rows.any(row => row.signals.has(signal))
+      and not wide.pinned_fields.any(field => field.has(signal))
+  })
+
+  var least = List.filled_by(signals.size + 1, count => count)  // For the first `count` signals.
+  for start in 0..signals.size {
+    var codes = List.filled(wide.rows.size, 0)
+    for end in start + 1..=signals.size {
+      users = wide.rows.map(row => row.signals.has(signals[end - 1]))
+      if List.filled_by(codes.size, at => users[at] and codes[at] != 0).has(true) { break }
+      codes = List.filled_by(codes.size, at => if users[at] { end } else { codes[at] })
+      least[end] = min(least[end], least[start] + u64(Set.of(codes).size - 1).bit_width())
+    }
+  }
+
+  least[signals.size]
+}
+
+// The signals are declared set by set, and no row uses two of a set. Among them are others, which
+// are pinned or never on. Most sets fill a field's codes, where one misplaced signal costs a bit.
+fn declared_in_sets(row_count: Size, edit rng: random.Rng) -> Microcode {
+  rows = List.filled(row_count, Row { signals: BitSet.new(), successor: :next })
+  var wide = Microcode { signal_count: 0, rows, dispatch_table: [] }
+  for _ in 0..rng.between(6, 14) {
+    is_always_used = rng.chance(0.15)
+    size = if rng.chance(0.2) { rng.between(1, 17) } else { 15 + Int(is_always_used) }
+    var members = List<Size>()
+    while members.size < size {
+      signal = wide.signal_count
+      wide.signal_count += 1
+      match rng.below(20) {
+        0 => {}
+        1 => {
+          wide.pinned_fields.push([signal])
+          for edit row in wide.rows { row.signals.add(signal) }
+        }
+        else => members.push(signal)
+      }
+    }
+
+    for edit row in wide.rows {
+      if is_always_used or rng.chance(0.4) { row.signals.add(members[rng.below(size)]) }
+    }
+  }
+
+  wide
+}
+
+test "the fields never take more bits than the best cut into runs" {
+  var rng = random.new(each(0..12))
+  wide = declared_in_sets(each(8, 100, 300, 500), edit rng)
+  expect group_signals(wide)[wide.pinned_fields.size..].sum(field => Int(field.width()))
+    <= best_cut_width(wide)
+}
