@@ -22,6 +22,8 @@
 11. No other signal ever joins a pinned field.
 12. A condition's step code depends only on which conditions are tested, and the order of their
     declarations.
+13. The fields of the signals that are used and not pinned never take more bits than the best cut of
+    their declared order into runs.
 
 ## Other rules
 - The machine's file describes the processor. None is built in.
@@ -29,7 +31,10 @@
   counted in every version.
 - Step code 0 is next, 1 is goto and 2 is dispatch. The conditions start at 3, even in a machine
   that lacks one of those.
-- The searches make a fixed effort, so the order of the `signal` lines can change the size.
+- The searches make a fixed effort and may miss a smaller layout, so the order of the `signal` lines
+  can change the size.
+- The best cut into runs is used only if it's narrower than the fields that the search found. That
+  goes by the fields' own bits, whatever the second table then saves.
 - The same file and the same chip always give the same layout.
 - A size in bits counts the words that are used, and isn't rounded up to a chip's. The dispatch
   table has a word for every value of the opcode.

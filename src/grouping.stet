@@ -3,7 +3,10 @@
 // Finding the narrowest fields is as hard as coloring a graph, so this anneals: it moves a signal
 // to another group, finds new groups for any that it clashes with there, and now and then keeps a
 // move that made things worse. The search only proposes. `Field.of` decides what may share.
-part grouping/graph, grouping/search, proofs/grouping
+//
+// It can miss fields that are plain to see, when the signals are declared field by field. So the
+// best cut of the declared order into runs is used instead, if that's narrower.
+part grouping/graph, grouping/runs, grouping/search, proofs/grouping
 
 import bitset { BitSet }
 import parallel
@@ -12,7 +15,7 @@ import ./fields {
   Field, are_exclusive, are_pinned_once, can_keep_pins, is_grouping, keeps_pins, width_of,
 }
 import ./microcode { Microcode, are_below, is_among }
-import ./rom { digit_count, digits_at_most }
+import ./rom { Width, digit_count, digits_at_most, width_for }
 
 // The number of searches is fixed, and so are their seeds, so each run finds the same fields.
 const search_count = 4
@@ -35,7 +38,12 @@ pub fn group_signals(wide: Microcode) -> List<Field> {
   best = plans.min_by(plan => plan.width) else panic("there's at least one search")
 
   pinned = wide.pinned_fields.map(signals => Field.pinned(signals))
-  grouped = fields_of(graph, best.group_of, wide)
+  var grouped = fields_of(graph, best.group_of, wide)
+  cuts = best_cuts(longest_runs(graph))
+  if cuts[graph.signals.size].width < grouped.sum(field => Int(field.width())) {
+    grouped = fields_of_runs(graph, cuts, wide)
+  }
+
   proof pinned_and_grouped(pinned, grouped, wide)
   pinned + grouped
 }

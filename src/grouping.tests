@@ -135,3 +135,22 @@ test "the fields never take more bits than the best cut into runs" {
   expect group_signals(wide)[wide.pinned_fields.size..].sum(field => Int(field.width()))
     <= best_cut_width(wide)
 }
+
+test "the cut that's made is the best, even where the search does better" (seed: u32) {
+  var rng = random.new(seed)
+  wide = if rng.chance(0.2) {
+    declared_in_sets(rng.between(1, 60), edit rng)
+  } else {
+    scattered(seed, rng.between(1, 12), rng.between(1, 24), rng.float() * rng.float())
+  }
+
+  graph = Graph.of(wide)
+  runs = fields_of_runs(graph, best_cuts(longest_runs(graph)), wide)
+  expect runs.flat_map(run => run.signals) == graph.signals
+  expect runs.sum(run => Int(run.width())) == best_cut_width(wide)
+}
+
+test "the search's fields stay if the best cut only ties with them" {
+  // The runs a, bc and d would take four bits too.
+  expect group_signals(lettered("ab cd ad -")).map(field => field.signals) == [[0, 2], [1, 3]]
+}
