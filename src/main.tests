@@ -956,3 +956,73 @@ test "signals that are declared set by set get a field for each set" with scenar
     expect run_command("--chip 512x8 sets.machine") == CommandResult { stdout }
   })
 }
+
+const none_machine: [u8] = embed "../test/machines/none.machine"
+const poor_machine: [u8] = embed "../test/machines/poor.machine"
+
+test "a second table is found though it saves only 8 bits" with scenarios {
+  stdout = """
+    First table: 32 words of 14 bits
+      bits 0-1    pinned   0=(none) 1=a1 2=a2 3=a3
+      bit 2       pinned   0=(none) 1=b1
+      bits 3-4    pinned   0=(none) 1=c1 2=c2 3=c3
+      bit 5       pinned   0=(none) 1=d1
+      bit 6       pinned   0=(none) 1=e1
+      bit 7       pinned   0=(none) 1=f1
+      bits 8-9    pinned   0=(none) 1=i1 2=i2 3=i3
+      bit 10      pinned   0=(none) 1=j1
+      no bits     target   the row that goto and if lead to
+      bits 11-13  pointer  a word of the second table
+
+    Second table: 6 words of 4 bits
+      bits 0-1  pinned  0=(none) 1=g1 2=g2 3=g3
+      bit 2     pinned  0=(none) 1=h1
+      bit 3     step    0=next 1=goto
+
+    Version     Words x width    Bits
+    wide        32 x 19           608
+    one level   32 x 15           480
+    two levels  32 x 14 + 6 x 4   472
+    Saved 136 of 608 bits (22.4%).
+
+    """
+
+  with_tool(() => {
+    scenarios.write_file("none.machine", none_machine)
+    expect run_command("none.machine") == CommandResult { stdout }
+  })
+}
+
+test "the best second table is found, and not just one that saves bits" with scenarios {
+  stdout = """
+    First table: 64 words of 13 bits
+      bits 0-1    pinned   0=(none) 1=a1 2=a2 3=a3
+      bit 2       pinned   0=(none) 1=d1
+      bit 3       pinned   0=(none) 1=e1
+      bit 4       pinned   0=(none) 1=f1
+      bit 5       pinned   0=(none) 1=g1
+      bits 6-7    pinned   0=(none) 1=h1 2=h2 3=h3
+      bit 8       pinned   0=(none) 1=i1
+      bit 9       pinned   0=(none) 1=j1
+      no bits     target   the row that goto and if lead to
+      bits 10-12  pointer  a word of the second table
+
+    Second table: 8 words of 5 bits
+      bit 0     pinned  0=(none) 1=b1
+      bit 1     pinned  0=(none) 1=c1
+      bits 2-3  pinned  0=(none) 1=k1 2=k2 3=k3
+      bit 4     step    0=next 1=goto
+
+    Version     Words x width     Bits
+    wide        64 x 18          1,152
+    one level   64 x 15            960
+    two levels  64 x 13 + 8 x 5    872
+    Saved 280 of 1,152 bits (24.3%).
+
+    """
+
+  with_tool(() => {
+    scenarios.write_file("poor.machine", poor_machine)
+    expect run_command("poor.machine") == CommandResult { stdout }
+  })
+}
