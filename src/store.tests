@@ -1,3 +1,4 @@
+import random
 import ./samples { Sketch, lettered }
 
 fn words(table: Rom) -> List<Text> { List.filled_by(table.word_count, at => table.binary(at)) }
@@ -147,4 +148,70 @@ test "packing for a chip keeps the fields, and never takes more chips" (sketch: 
   } else {
     expect count == one_level and packed.bit_count() == usual.one_level_bit_count()
   }
+}
+
+// Each field is pinned, and has one signal or three. Some follow a few words and the rest are
+// noise, so that the best second table saves little and is hard to climb to.
+fn with_fields(field_count: Size, row_count: Size, edit rng: random.Rng) -> Microcode {
+  rows = List.filled(row_count, Row { signals: BitSet.new(), successor: :next })
+  var wide = Microcode { signal_count: 0, rows, dispatch_table: [] }
+  word_count = rng.between(2, 12)
+  picks = List.filled_by(row_count, _ => rng.below(word_count))
+  for _ in 0..field_count {
+    signals =
+      List<Size>.filled_by(if rng.chance(0.3) { 3 } else { 1 }, at => wide.signal_count + at)
+    by_word = List.filled_by(word_count, _ => rng.below(signals.size + 1))
+    is_noise = rng.chance(0.8)
+    for address, pick in picks {
+      code = if is_noise { rng.below(signals.size + 1) } else { by_word[pick] }
+      if code > 0 { wide.rows[address].signals.add(signals[code - 1]) }
+    }
+
+    wide.signal_count += signals.size
+    wide.pinned_fields.push(signals)
+  }
+
+  wide.rows[row_count - 1].successor = :goto(rng.below(2))
+  wide
+}
+
+// Returns the shapes of both tables for every choice of columns to move, with none moved first.
+// `words` has a number for each row, which is the same for rows whose moved columns agree so far.
+fn all_shapes(
+  columns: [Column],
+  words: [Int],
+  kept_width: Size = 0,
+  moved_width: Size = 0,
+) -> List<[(Size, Size); 2]> {
+  column = columns.first() else {
+    word_count = Set.of(words).size
+    pointer_width = u64(word_count - 1).bit_width()
+    return [[(words.size, kept_width + pointer_width), (word_count, moved_width)]]
+  }
+
+  longer = List.filled_by(words.size, row => (words[row] << column.width) + column.values[row])
+  all_shapes(columns[1..], words, kept_width + column.width, moved_width)
+    + all_shapes(columns[1..], longer, kept_width, moved_width + column.width)
+}
+
+fn check_is_best_for_its_fields(wide: Microcode, chip: Chip) {
+  packed = pack(wide)
+  costs = all_shapes(columns_of(wide, packed.fields), List.filled(wide.rows.size, 0))
+    .map(tables => {
+      (plain_chip_count(tables, chip), tables.sum(((count, width)) => count * width))
+    })
+
+  expect packed.bit_count() == costs.map(cost => cost.1).min()
+
+  one_level = costs[0]
+  allowed = costs.filter(cost => cost.0 < one_level.0 and cost.1 < one_level.1)
+  for_chip = pack_for(wide, chip)
+  expect (for_chip.chip_count(chip), for_chip.bit_count()) == (allowed.min() else one_level)
+}
+
+test "a small store has the fewest bits for its fields, or the fewest chips and then bits" {
+  var rng = random.new(each(0..100))
+  wide = with_fields(rng.between(7, 11), rng.between(16, 64), edit rng)
+  chip = Chip { word_count: 2 << rng.below(6), word_width: rng.between(1, 8) }
+  check_is_best_for_its_fields(wide, chip)
 }
