@@ -55,8 +55,12 @@
 - A row that halts still does the rest of its work. A memory address wraps around.
 - Every file is read before anything is printed, so a mistake in one program stops them all.
 - A program that doesn't halt shows only the first 20 numbers that it printed.
-- With `--chip`, the layout is the one with the fewest chips, and then bits, among those that rule 4
-  allows. The layout without `--chip` is kept unless another beats it.
+- With up to 16 fields and 1,000 rows, the second table is the best for those fields: the one with
+  the fewest bits, or with `--chip`, the fewest chips and then bits among those that rule 4 allows.
+  Pinned fields count toward the 16, and so do those that take no bits. Past either limit, the
+  search aims for the same, and may miss.
+- Of second tables that tie, the first that's found stays. With `--chip`, that may differ from the
+  one without it, though both take the same chips and bits.
 - A count of chips or images has commas, as a count of bits does. A chip's shape has none, as in
   `1,000 of 1024 x 8`. The limit of 1,000 is on the packed store alone.
 - The folder for images is made, with any missing above it, only when they're about to be written.

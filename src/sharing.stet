@@ -2,6 +2,8 @@
 //
 // Moving a column there stores it once for each distinct word, and not once for each row. But each
 // row then needs a pointer, and each column that moves can make more of the words distinct.
+part sharing/exact
+
 import parallel
 import random
 import ./chips { Chip }
@@ -81,6 +83,27 @@ pub fn choose_columns(
 
   best = choices.min_by(choice => choice.cost) else panic("there's at least one climb")
   if chip is some(kind) { try_all(columns, row_count, kind, best).is_moved } else { best.is_moved }
+}
+
+// Takes a second look, and returns `is_moved` unless that finds a choice that costs less. For a
+// small store, the result is the best of all.
+pub fn improve(
+  columns: [Column],
+  row_count: Size,
+  is_moved: [Bool],
+  chip: Chip? = none,
+) -> List<Bool> {
+  proved require can_be_tried(columns, row_count), is_moved.size == columns.size
+  claim never panics
+  claim result.size == columns.size
+
+  if columns.size > max_exact_columns or row_count > max_exact_rows { return is_moved }
+  found = best_of_all(columns, row_count, chip)
+
+  var rng = random.new(0)
+  var trial = Trial.new(columns, row_count, edit rng)
+  trial.toggle_all(is_moved)
+  if found.cost < trial.split().cost(chip) { found.is_moved } else { is_moved }
 }
 
 // Each column has a value for each row, and no size that's worked out from them can overflow.
@@ -194,9 +217,7 @@ fn climb(
   claim result.is_moved.size == columns.size
 
   var trial = Trial.new(columns, row_count, edit rng)
-  for index, is_moved in start {
-    if is_moved { trial.toggle(index) }
-  }
+  trial.toggle_all(start)
 
   var order = List<Size>.filled_by(columns.size, index => index)
   var least = trial.split().cost(chip), is_settled = false
@@ -268,6 +289,15 @@ fn Trial.toggle(edit self, index: Size) {
   }
 
   @is_moved[index] = not @is_moved[index]
+}
+
+fn Trial.toggle_all(edit self, chosen: [Bool]) {
+  require chosen.size == @columns.size
+  claim never panics
+
+  for index, is_chosen in chosen {
+    if is_chosen { @toggle(index) }
+  }
 }
 
 fn Trial.split(edit self) -> Split {

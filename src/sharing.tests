@@ -103,3 +103,21 @@ test "with no help from a climb, no choice that's skipped is better" (seed: u32)
   found = try_all(columns, row_count, chip, one_level)
   expect plain_cost(columns, found.is_moved, chip) == least_plain_cost(columns, chip)
 }
+
+test "the words are counted right for any choice, up to the largest store that's tried in full" {
+  (row_count, linked, noisy) = each((1, 2, 1), (63, 4, 3), (64, 4, 3), (65, 4, 3), (1000, 12, 6))
+  columns = sample(row_count, row_count, 30, linked, noisy)
+  counts = count_words(columns, row_count)
+  var rng = random.new(0)
+  for choice in [0, counts.size - 1].list() + List.filled_by(200, _ => rng.below(counts.size)) {
+    is_moved = List.filled_by(columns.size, index => (choice >> index) & 1 == 1)
+    expect counts[choice] == plain_shapes(columns, is_moved)[1].0
+  }
+}
+
+test "a second look keeps any choice that's as good as its own" {
+  // The last column takes no bits, so it costs the same in either table.
+  columns = sample(0, 40, 3, 4, 1) + [Column.of(List.filled(40, 0))]
+  is_moved = [true, true, true, true, false, each(false, true)].list()
+  expect improve(columns, 40, is_moved) == is_moved
+}

@@ -64,14 +64,18 @@ pub fn pack(wide: Microcode) -> Store {
   proof grouping_is_no_wider(fields, wide)
   prove wide.size_with(total_digits(fields)) <= wide.size_with(wide.signal_count)
   columns = columns_of(wide, fields)
-  is_moved = sharing.choose_columns(columns, fields.size, wide.rows.size)
-  var packed = Store.new(wide, fields, columns, is_moved)
-  if packed.bit_count() >= packed.one_level_bit_count() {
-    packed = Store.new(wide, fields, columns, List.filled(columns.size, false))
-  }
-
+  for_bits = sharing.choose_columns(columns, fields.size, wide.rows.size)
+  packed = smallest_from(wide, fields, columns, for_bits)
   packed.check_against(wide)
   packed
+}
+
+// Returns the store for this choice, or for a better one if a second look finds any. It has just
+// one level if neither saves bits.
+fn smallest_from(wide: Microcode, fields: [Field], columns: [Column], is_moved: [Bool]) -> Store {
+  packed = Store.new(wide, fields, columns, sharing.improve(columns, wide.rows.size, is_moved))
+  if packed.bit_count() < packed.one_level_bit_count() { return packed }
+  Store.new(wide, fields, columns, List.filled(columns.size, false))
 }
 
 // Packs into the same fields as `pack`, but for the fewest chips and then the fewest bits.
@@ -101,8 +105,7 @@ pub fn pack_for(wide: Microcode, chip: Chip) -> Store {
   claim result.chip_count(chip) <= wide.chips_with(wide.signal_count, chip)
   claim result.bit_count() <= wide.size_with(wide.signal_count)
 
-  usual = pack(wide)
-  fields = usual.fields
+  fields = grouping.group_signals(wide)
   proof {
     grouping_is_no_wider(fields, wide)
     rest = wide.successor_width()
@@ -116,12 +119,17 @@ pub fn pack_for(wide: Microcode, chip: Chip) -> Store {
 
   prove wide.size_with(total_digits(fields)) <= wide.size_with(wide.signal_count)
   columns = columns_of(wide, fields)
-  is_moved = sharing.choose_columns(columns, fields.size, wide.rows.size, chip)
+  for_bits = sharing.choose_columns(columns, fields.size, wide.rows.size)
+  for_chips = sharing.choose_columns(columns, fields.size, wide.rows.size, chip)
+  improved = sharing.improve(columns, wide.rows.size, for_chips, chip)
 
-  // The search may miss the usual layout, so that's a candidate too, and it wins a tie.
-  one_level = Store.new(wide, fields, columns, List.filled(columns.size, false))
-  found = Store.new(wide, fields, columns, is_moved)
-  packed = better_of(better_of(one_level, usual, chip), found, chip)
+  // A search for chips may miss the layout for bits, so that's a candidate too. The earlier one
+  // wins a tie, so a second look never changes a machine's wiring for nothing.
+  var packed = Store.new(wide, fields, columns, List.filled(columns.size, false))
+  packed = better_of(packed, Store.new(wide, fields, columns, for_bits), chip)
+  packed = better_of(packed, Store.new(wide, fields, columns, for_chips), chip)
+  packed = better_of(packed, smallest_from(wide, fields, columns, for_bits), chip)
+  packed = better_of(packed, Store.new(wide, fields, columns, improved), chip)
   packed.check_against(wide)
   packed
 }

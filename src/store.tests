@@ -215,3 +215,19 @@ test "a small store has the fewest bits for its fields, or the fewest chips and 
   chip = Chip { word_count: 2 << rng.below(6), word_width: rng.between(1, 8) }
   check_is_best_for_its_fields(wide, chip)
 }
+
+// The climbs stop at 24,512 bits. `all_shapes` gives 24,035 too, but is too slow to run here.
+test "so does a store of 16 fields and 1,000 rows" {
+  var rng = random.new(17)
+  expect pack(with_fields(16, 1000, edit rng)).bit_count() == 24_035
+}
+
+test "the first layout that's found for a chip stays, if a second look only ties with it" {
+  var rng = random.new(642)
+  wide = with_fields(rng.between(7, 11), rng.between(16, 64), edit rng)
+  chip = Chip { word_count: 2 << rng.below(6), word_width: rng.between(1, 8) }
+  (usual, packed) = (pack(wide), pack_for(wide, chip))
+  expect usual.chip_count(chip) == packed.chip_count(chip)
+  expect usual.bit_count() == packed.bit_count() and usual.places != packed.places
+  expect packed.places.map(place => Int(place.level)) == [0, 1, 0, 0, 0, 0, 0, 0, 1, 0, 1, 1, 0]
+}
