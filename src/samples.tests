@@ -45,3 +45,20 @@ pub fn Sketch.microcode(self) -> Microcode {
   repeats = if words.is_empty() { [] } else { @picks.map(pick => words[pick % words.size]) }
   Microcode { signal_count: 8, rows: words + repeats, dispatch_table: @dispatch_table }
 }
+
+// In each of 512 rows, the same 24 signals hold one of 128 random patterns, and each of 64 others
+// is on with even odds. The signals are in a random order, and the last row jumps to the first.
+pub fn patterned(seed: Int) -> Microcode {
+  var rng = random.new(seed), order = List<Size>.filled_by(88, signal => signal)
+  rng.shuffle(edit order)
+  patterns = List.filled_by(128, _ => List.filled_by(24, _ => rng.chance(0.5)))
+  rows = List.filled_by(512, address => {
+    bits = patterns[rng.below(128)] + List.filled_by(64, _ => rng.chance(0.5))
+    Row {
+      signals: BitSet.of(order.filter(signal => bits[order[signal]])),
+      successor: if address == 511 { :goto(0) } else { :next },
+    }
+  })
+
+  Microcode { signal_count: 88, rows, dispatch_table: [] }
+}

@@ -1,5 +1,5 @@
 import random
-import ./samples { Sketch, lettered }
+import ./samples { Sketch, lettered, patterned }
 
 fn words(table: Rom) -> List<Text> { List.filled_by(table.word_count, at => table.binary(at)) }
 
@@ -230,4 +230,11 @@ test "the first layout that's found for a chip stays, if a second look only ties
   expect usual.chip_count(chip) == packed.chip_count(chip)
   expect usual.bit_count() == packed.bit_count() and usual.places != packed.places
   expect packed.places.map(place => Int(place.level)) == [0, 1, 0, 0, 0, 0, 0, 0, 1, 0, 1, 1, 0]
+}
+
+test "24 signals that repeat together are found among 88" {
+  wide = patterned(1)
+  chip = Chip { word_count: 256, word_width: 8 }
+  expect pack(wide).bit_count() <= 40_000
+  expect pack_for(wide, chip).chip_count(chip) <= 21
 }
