@@ -2,7 +2,7 @@
 //
 // Moving a column there stores it once for each distinct word, and not once for each row. But each
 // row then needs a pointer, and each column that moves can make more of the words distinct.
-part sharing/exact
+part sharing/exact, sharing/neighbors
 
 import parallel
 import random
@@ -97,8 +97,11 @@ pub fn improve(
   claim never panics
   claim result.size == columns.size
 
-  if columns.size > max_exact_columns or row_count > max_exact_rows { return is_moved }
-  found = best_of_all(columns, row_count, chip)
+  found = if columns.size <= max_exact_columns and row_count <= max_exact_rows {
+    best_of_all(columns, row_count, chip)
+  } else {
+    climb_from_neighbors(columns, row_count, chip)
+  }
 
   var rng = random.new(0)
   var trial = Trial.new(columns, row_count, edit rng)

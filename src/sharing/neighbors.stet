@@ -1,0 +1,52 @@
+// Finds columns that repeat together among many that don't.
+//
+// There nearly every choice makes all of the words differ, so a climb can't tell which way to go.
+// But the row that's most like another tends to share its word, and so to agree in those columns.
+part of sharing
+
+const neighbor_effort = 1 << 27  // The values that it may compare, in about a tenth of a second.
+
+// Moves the columns in the order of how often neighbors agree in them, and climbs from the best
+// choice along the way.
+fn climb_from_neighbors(columns: [Column], row_count: Size, chip: Chip?) -> Choice {
+  proved require can_be_tried(columns, row_count)
+  claim never panics
+  claim result.is_moved.size == columns.size
+
+  pairs = neighbors(columns, row_count)
+  votes = columns.map(column => pairs.count(((a, b)) => column.values[a] == column.values[b]))
+  order = List<Size>.filled_by(columns.size, index => index).sorted_by(index => -votes[index])
+
+  var rng = random.new(0)
+  var trial = Trial.new(columns, row_count, edit rng)
+  var best = Choice { is_moved: copy trial.is_moved, cost: trial.split().cost(chip) }
+  for index in order {
+    trial.toggle(index)
+    cost = trial.split().cost(chip)
+    if cost < best.cost { best = Choice { is_moved: trial.is_moved, cost } }
+  }
+
+  climb(columns, row_count, chip, best.is_moved, edit rng)
+}
+
+// Pairs as many rows as the effort allows, evenly spread, each with its nearest.
+fn neighbors(columns: [Column], row_count: Size) -> List<(Size, Size)> {
+  count = min(row_count, neighbor_effort / (row_count + 1) / (columns.size + 1))
+  List.filled_by(count, at => {
+    row = at * row_count / count
+    (row, nearest_row(columns, row_count, row))
+  })
+}
+
+// Returns the row that differs from this one in the fewest columns. A copy of it agrees in them
+// all, which tells nothing, so those come last.
+fn nearest_row(columns: [Column], row_count: Size, row: Size) -> Size {
+  var distances = List.filled(row_count, 0)
+  for column in columns {
+    own = column.values[row]
+    for other, value in column.values { distances[other] += Int(value != own) }
+  }
+
+  distances.find_min_by(distance => (distance == 0, distance))
+    else panic("there's at least one row")
+}
