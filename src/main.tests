@@ -1026,3 +1026,58 @@ test "the best second table is found, and not just one that saves bits" with sce
     expect run_command("poor.machine") == CommandResult { stdout }
   })
 }
+
+test "an empty program is a mistake, so nothing is printed and no image is written" with scenarios {
+  message = "1: the program has no word and no expect line\n"
+  with_tool(() => {
+    scenarios.write_file("counter.machine", long_counter)
+    scenarios.write_file("good.program", "expect 1 2 3 4\ncount count\nend\n")
+    scenarios.write_file("empty.program", "")
+    expect run_command("--chip 8x4 --images out counter.machine good.program empty.program")
+      == CommandResult { exit_code: 2, stderr: "micropack: empty.program:{message}" }
+    expect scenarios.read_file_bytes("out/first-0-0.bin") is none
+
+    scenarios.write_file("draft.program", "# To be written.\n\nstart:\n")
+    expect run_command("counter.machine draft.program")
+      == CommandResult { exit_code: 2, stderr: "micropack: draft.program:{message}" }
+  })
+}
+
+test "a program with only words, or only an expect line, runs" with scenarios {
+  stdout = """
+    First table: 5 words of 6 bits
+      bits 0-2  field   0=(none) 1=read 2=up 3=show 4=stop
+      bits 3-4  step    0=next 1=goto 2=dispatch 3=if(is_small)
+      bit 5     target  the row that goto and if lead to
+
+    There's no second table, since none was found that saves bits.
+
+    Dispatch table: 16 words of 3 bits
+      the first row for each value of opcode
+
+    Never on: spare
+
+    Version    Words x width   Bits
+    wide       5 x 8 + 16 x 3    88
+    one level  5 x 6 + 16 x 3    78
+    Saved 10 of 88 bits (11.4%).
+
+    silent.program: passed
+      wide    halted after 2 cycles, and printed nothing
+      packed  halted after 2 cycles, and printed nothing
+
+    plain.program: passed
+      wide    halted after 10 cycles, and printed 1 2 3
+      packed  halted after 10 cycles, and printed 1 2 3
+
+    2 of 2 programs passed.
+
+    """
+
+  with_tool(() => {
+    scenarios.write_file("counter.machine", long_counter)
+    scenarios.write_file("silent.program", "expect\n")
+    scenarios.write_file("plain.program", "count end\n")
+    expect run_command("counter.machine silent.program plain.program") == CommandResult { stdout }
+  })
+}
