@@ -53,6 +53,7 @@
   even in a comment, where it could hide the next line.
 - A label alone on a line isn't a row. A row with no signals needs its arrow, as in `-> next`.
 - A row that halts still does the rest of its work. A memory address wraps around.
+- A program with no word and no `expect` line is reported at its line 1.
 - Every file is read before anything is printed, so a mistake in one program stops them all.
 - A program that doesn't halt shows only the first 20 numbers that it printed.
 - With up to 16 fields and 1,000 rows, the second table is the best for those fields: the one with

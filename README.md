@@ -135,6 +135,9 @@ Each instruction, label or number is one word, loaded from address 0. Everything
 and the machine starts at its first row. A program passes if it halts, prints what it expects, and
 leaves both versions with the same output, cycle count, registers and memory.
 
+A program with no word and no `expect` line would test nothing, so it's a mistake in its file.
+Comments and the labels that begin lines aren't words.
+
 ## What's proved, checked and tested
 
 The proofs trust Stet's libraries, and assume that memory doesn't run out. They cover the steps of
@@ -175,9 +178,9 @@ the chip, the programs and the folder that you named, and prints or saves what e
   twice, and no row uses two signals of a pinned field.
 - Its conditions are just the registers, buses and wires that some row tests, and take their step
   codes in the order that those were read.
-- A program that's accepted fits in the memory, and runs on either version without a crash. Both
-  versions give the same signals and successor for a row. Each operator gives the right 64-bit
-  result.
+- A program that's accepted has a word or an `expect` line, fits in the memory, and runs on either
+  version without a crash. Both versions give the same signals and successor for a row. Each
+  operator gives the right 64-bit result.
 - A program passes exactly when both versions halt in the same state, with any output that it
   expects. If no error stops the command, it succeeds exactly when all of its test runs pass.
 - The machine and the programs are loaded before any of the layout is printed.

@@ -60,6 +60,10 @@ pub fn assemble(text: Str, machine: Machine) -> Program fails Mistake {
     words.push(word)
   }
 
+  if words.is_empty() and expected is none {
+    fail Mistake { line: 1, message: "the program has no word and no expect line" }
+  }
+
   Program { words, expected }
 }
 

@@ -17,6 +17,17 @@ test "expect lines add up, and an empty one expects nothing to be printed" {
   expect assembled("expect").expected == []
 }
 
+test "a program needs a word or an expect line, and comments and labels are neither" {
+  blank = each("", "\u{feff}", " \t\r\n\n", "# go\n# expect 1", "top:\nend: # go\n")
+  expect assembled(blank) fails Mistake {
+    line: 1,
+    message: "the program has no word and no expect line",
+  }
+
+  expect assembled("{blank}\n0") == Program { words: [0], expected: none }
+  expect assembled("{blank}\nexpect") == Program { words: [], expected: [] }
+}
+
 test "a name has to mean one thing" {
   expect assembled("go\ngone") fails Mistake {
     line: 2,
@@ -61,6 +72,10 @@ test "a program is read as it was written, however it's spelled" (seed: u32) {
     lines[lines.size - 1].add("{spellings[rng.below(spellings.size)]} ")
   }
 
-  expect assembled(join_lines(lines, edit rng), tiny.replace("memory 4 3", "memory 16 5"))
-    == Program { words, expected }
+  (text, machine_text) = (join_lines(lines, edit rng), tiny.replace("memory 4 3", "memory 16 5"))
+  if words.is_empty() {
+    expect assembled(text, machine_text) fails Mistake { line: 1, .. }
+  } else {
+    expect assembled(text, machine_text) == Program { words, expected }
+  }
 }
