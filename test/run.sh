@@ -45,3 +45,14 @@ expect_text err 'no such file or folder'
 
 expect_exit 0 "$PROGRAM" --help
 expect_text out usage
+
+# Nor must help that's lost. It fails just as the layout does.
+for redirect in '> /dev/full' '>&-'; do
+  [ "$redirect" = '>&-' ] || [ -w /dev/full ] || continue
+  expect_exit 3 sh -c "\"\$@\" $redirect" sh "$PROGRAM" "$examples/campus8.machine"
+  mv err layout_err
+  for option in --help -h; do
+    expect_exit 3 sh -c "\"\$@\" $redirect" sh "$PROGRAM" "$option"
+    cmp err layout_err
+  done
+done
