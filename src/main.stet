@@ -136,6 +136,11 @@ fn report_error(exit_code: u8, message: Str) -> u8 {
 }
 
 fn main() -> u8 {
+  // All output goes through `print`, which reports it if it's lost. cli could print to the console,
+  // but never does.
+  claim never uses Console except [print, cli.read, cli.report]
+  claim Console.line never called
+
   options = cli.read<Options>("micropack") catch e { return cli.report(e) }
   all_passed = run(options) catch failure {
     return match failure {
