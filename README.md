@@ -28,7 +28,7 @@ binary with bit 0 on the right. `--max-cycles N` changes how long a program may 
 cycles. Each number that a program prints takes 16 bytes of memory until that program ends.
 
 The command exits with 1 if a program fails, 2 for a bad file or option, 3 if output was lost or an
-image can't be written, and 141 if the pipe that it prints to is closed.
+image can't be written, and 141 if the pipe that it prints to is closed. That goes for `--help` too.
 
 ## Chips and their images
 

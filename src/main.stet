@@ -135,19 +135,28 @@ fn report_error(exit_code: u8, message: Str) -> u8 {
   io.report(exit_code, "micropack: {system.unquoted_line(message)}")
 }
 
+// Returns the exit code.
+fn run_command_line() -> u8 {
+  // The library would take help that can't be written for a crash.
+  options = cli.read<Options>("micropack", prints_help: false) catch e {
+    if e.reason is not :help { return cli.report(e) }
+    print(e.help.map(line => "{line.unquoted()}\n").join(""))
+    return 0
+  }
+
+  if run(options) { 0 } else { 1 }
+}
+
 fn main() -> u8 {
   // All output goes through `print`, which reports it if it's lost. cli could print to the console,
   // but never does.
   claim never uses Console except [print, cli.read, cli.report]
   claim Console.line never called
 
-  options = cli.read<Options>("micropack") catch e { return cli.report(e) }
-  all_passed = run(options) catch failure {
-    return match failure {
+  run_command_line() catch failure {
+    match failure {
       :bad_input(message) => report_error(2, message)
       :write_failed(message) => report_error(3, message)
     }
   }
-
-  if all_passed { 0 } else { 1 }
 }

@@ -132,8 +132,9 @@ test "a program whose lines end in CR alone isn't taken for one long comment" wi
 }
 
 test "a reader that goes away ends the tool with 141" with scenarios {
+  command = each("counter", "--help")
   with_tool(() => {
-    process = start_command("counter")
+    process = start_command(command)
     process.close_output()
     expect process.wait_for_exit(1m) == 141
   })
