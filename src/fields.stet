@@ -91,6 +91,29 @@ pub spec fn Field.digit_count(self) -> Int { digit_count(@signals.size + Int(@ha
 // The bits that a row needs for all of its fields.
 pub spec fn total_digits(fields: [Field]) -> Int { fields.sum(field => field.digit_count()) }
 
+// The runs have just these signals, in order, and no row uses two of a run.
+pub spec fn is_cut(runs: [Field], signals: [Int], rows: [Row]) -> Bool {
+  runs.flat_map(run => run.signals) == signals
+    and every run in runs { run.suits(rows) and not run.is_pinned }
+}
+
+pub spec fn no_cut_is_below(width: Int, signals: [Int], rows: [Row]) -> Bool {
+  every runs: List<Field> {
+    if is_cut(runs, signals, rows) { width <= total_digits(runs) }
+  }
+}
+
+// However the signals that are used and not pinned are cut into runs, that takes at least as many
+// bits as the fields that follow the pinned ones.
+pub spec fn beats_every_cut(fields: [Field], wide: Microcode) -> Bool {
+  opaque
+  signals = range_list(0, wide.signal_count)
+    .filter(signal => wide.uses(signal) and not wide.is_pinned(signal))
+
+  fields.size >= wide.pinned_fields.size
+    and no_cut_is_below(total_digits(fields[wide.pinned_fields.size..]), signals, wide.rows)
+}
+
 // Fields never take more than the one bit for each signal that they replace.
 pub proof fn grouping_is_no_wider(fields: [Field], wide: Microcode) {
   require is_grouping(fields, wide)

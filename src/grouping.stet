@@ -6,16 +6,19 @@
 //
 // It can miss fields that are plain to see, when the signals are declared field by field. So the
 // best cut of the declared order into runs is used instead, if that's narrower.
-part grouping/graph, grouping/runs, grouping/search, proofs/grouping
+part grouping/graph, grouping/runs, grouping/search, proofs/grouping, proofs/runs
 
 import bitset { BitSet }
 import parallel
 import random
 import ./fields {
-  Field, are_exclusive, are_pinned_once, can_keep_pins, is_grouping, keeps_pins, width_of,
+  Field, are_exclusive, are_pinned_once, can_keep_pins, beats_every_cut, is_cut, is_grouping,
+  keeps_pins, no_cut_is_below, total_digits, width_of,
 }
-import ./microcode { Microcode, are_below, is_among }
-import ./rom { Width, digit_count, digits_at_most, width_for }
+import ./microcode { Microcode, Row, are_below, is_among }
+import ./rom {
+  Width, digit_count, digits_at_most, digits_between, more_takes_no_fewer_digits, width_for,
+}
 
 // The number of searches is fixed, and so are their seeds, so each run finds the same fields.
 const search_count = 4
@@ -31,6 +34,7 @@ pub fn group_signals(wide: Microcode) -> List<Field> {
   claim never panics
   claim every field in result { are_exclusive(field.signals, wide.rows) }
   claim is_grouping(result, wide) and keeps_pins(result, wide)
+  claim beats_every_cut(result, wide)
 
   graph = Graph.of(wide)
   seeds = List.filled_by(search_count, seed => seed)
@@ -38,14 +42,24 @@ pub fn group_signals(wide: Microcode) -> List<Field> {
   best = plans.min_by(plan => plan.width) else panic("there's at least one search")
 
   pinned = wide.pinned_fields.map(signals => Field.pinned(signals))
-  var grouped = fields_of(graph, best.group_of, wide)
-  cuts = best_cuts(longest_runs(graph))
-  if cuts[graph.signals.size].width < grouped.sum(field => Int(field.width())) {
-    grouped = fields_of_runs(graph, cuts, wide)
-  }
-
+  annealed = fields_of(graph, best.group_of, wide)
+  grouped = best_cut_below(annealed.sum(field => Int(field.width())), graph, wide) else annealed
+  prove are_fields_for(grouped, graph.signals, wide.rows)
+  prove no_cut_is_below(total_digits(grouped), graph.signals, wide.rows)
   proof pinned_and_grouped(pinned, grouped, wide)
   pinned + grouped
+}
+
+// The fields suit the rows and aren't pinned, and have one place for each of these signals.
+spec fn are_fields_for(fields: [Field], signals: [Size], rows: [Row]) -> Bool {
+  (every field in fields { field.suits(rows) and not field.is_pinned })
+    and (every field in fields {
+      every signal in field.signals { signals.has(signal) }
+    })
+    and (every signal in signals {
+      any field in fields { field.signals.has(signal) }
+    })
+    and fields.sum(field => Int(field.signals.size)) == signals.size
 }
 
 // Returns a field for each group.
@@ -53,16 +67,7 @@ fn fields_of(graph: Graph, group_of: [Size?], wide: Microcode) -> List<Field> {
   proved require is_solution(group_of, graph),
     every row in wide.rows { are_recorded(row.signals, graph.clashes) }
   claim never panics
-  claim every field in result { field.suits(wide.rows) and not field.is_pinned }
-  claim every field in result {
-    every signal in field.signals { graph.signals.has(signal) }
-  }
-
-  claim every signal in graph.signals {
-    any field in result { field.signals.has(signal) }
-  }
-
-  claim result.sum(field => Int(field.signals.size)) == graph.signals.size
+  claim are_fields_for(result, graph.signals, wide.rows)
 
   signals = graph.signals
   var groups = Map<Size?, List<Size>>()

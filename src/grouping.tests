@@ -145,7 +145,7 @@ test "the cut that's made is the best, even where the search does better" (seed:
   }
 
   graph = Graph.of(wide)
-  runs = fields_of_runs(graph, best_cuts(longest_runs(graph)), wide)
+  runs = best_cut_below(Int.max_value(), graph, wide) else panic("any cut is below that")
   expect runs.flat_map(run => run.signals) == graph.signals
   expect runs.sum(run => Int(run.width())) == best_cut_width(wide)
 }

@@ -3,17 +3,15 @@ import ./datapath { Memory, all_ones, read_new_name }
 import ./machine { Machine }
 import ./source { Mistake }
 
-// `expected` is what the program should print, if it says.
+// `expected` is what the program should print, if it says. A program has something to run or
+// something to check, since otherwise it could pass and have tested nothing.
 pub data Program { words: List<u64>, expected: List<u64>? }
-
-// It has something to run or something to check. Otherwise it could pass and have tested nothing.
-pub spec fn Program.is_a_test(self) -> Bool { @words.size > 0 or @expected is not none }
+  where words.size > 0 or expected is not none
 
 type Item = number(u64) | name(Text)
 
 pub fn assemble(text: Str, machine: Machine) -> Program fails Mistake {
   claim never panics
-  claim if succeeds { result.is_a_test() }
   claim if succeeds and not result.words.is_empty() {
     machine.datapath.memory is some(memory)
       and result.words.size <= memory.size

@@ -79,7 +79,15 @@ pub proof fn digits_at_most(number: Int, width: Int) {
   if width > 0 { digits_at_most(number / 2, width - 1) }
 }
 
-proof fn digits_between(number: Int, width: Int) {
+pub proof fn more_takes_no_fewer_digits(less: Int, more: Int) {
+  require less <= more
+  decreases more
+  claim digit_count(less) <= digit_count(more)
+
+  if less > 0 { more_takes_no_fewer_digits(less / 2, more / 2) }
+}
+
+pub proof fn digits_between(number: Int, width: Int) {
   require 0 <= width <= 57, 0 <= number < 1 << width, width == 0 or number >= 1 << (width - 1)
   decreases width
   claim digit_count(number) == width

@@ -6,7 +6,8 @@
 import bitset { BitSet }
 import ./chips { Chip }
 import ./fields {
-  Field, are_exclusive, can_keep_pins, grouping_is_no_wider, is_grouping, keeps_pins, total_digits,
+  Field, are_exclusive, beats_every_cut, can_keep_pins, grouping_is_no_wider, is_grouping,
+  keeps_pins, total_digits,
 }
 import ./grouping
 import ./microcode { Microcode, Row, Successor, step_number, target_number }
@@ -48,6 +49,7 @@ pub fn pack(wide: Microcode) -> Store {
   claim every address, row in wide.rows { is_same_row(result.expand(address), row) }
   claim every opcode, address in wide.dispatch_table { result.dispatch.word(opcode) == address }
   claim every field in result.fields { are_exclusive(field.signals, wide.rows) }
+  claim beats_every_cut(result.fields, wide)
   claim if result.has_second_level() { result.bit_count() < result.one_level_bit_count() }
 
   // That size is worked out here from the microcode and its fields, and not from the store. It's
@@ -73,6 +75,12 @@ pub fn pack(wide: Microcode) -> Store {
 // Returns the store for this choice, or for a better one if a second look finds any. It has just
 // one level if neither saves bits.
 fn smallest_from(wide: Microcode, fields: [Field], columns: [Column], is_moved: [Bool]) -> Store {
+  proved require wide.is_valid(), is_grouping(fields, wide), are_columns_of(columns, wide, fields)
+  proved require sharing.can_be_tried(columns, wide.rows.size), is_moved.size == columns.size
+  claim never panics
+  claim result.stands_for(wide) and result.fields == fields and result.is_sized_for(wide)
+  claim not result.has_second_level() or result.bit_count() < result.one_level_bit_count()
+
   packed = Store.new(wide, fields, columns, sharing.improve(columns, wide.rows.size, is_moved))
   if packed.bit_count() < packed.one_level_bit_count() { return packed }
   Store.new(wide, fields, columns, List.filled(columns.size, false))
@@ -121,6 +129,8 @@ pub fn pack_for(wide: Microcode, chip: Chip) -> Store {
   columns = columns_of(wide, fields)
   for_bits = sharing.choose_columns(columns, fields.size, wide.rows.size)
   for_chips = sharing.choose_columns(columns, fields.size, wide.rows.size, chip)
+  usual = smallest_from(wide, fields, columns, for_bits)
+  prove identical(usual, pack(wide))
   improved = sharing.improve(columns, wide.rows.size, for_chips, chip)
 
   // A search for chips may miss the layout for bits, so that's a candidate too. The earlier one
@@ -128,9 +138,10 @@ pub fn pack_for(wide: Microcode, chip: Chip) -> Store {
   var packed = Store.new(wide, fields, columns, List.filled(columns.size, false))
   packed = better_of(packed, Store.new(wide, fields, columns, for_bits), chip)
   packed = better_of(packed, Store.new(wide, fields, columns, for_chips), chip)
-  packed = better_of(packed, smallest_from(wide, fields, columns, for_bits), chip)
+  packed = better_of(packed, usual, chip)
   packed = better_of(packed, Store.new(wide, fields, columns, improved), chip)
   packed.check_against(wide)
+  proof pinned_codes_fit(packed, wide)
   packed
 }
 
@@ -210,6 +221,11 @@ pub spec fn Store.fits_decoders(self, wide: Microcode) -> Bool {
         and every at, signal in signals { row.signals.has(signal) == (code == at + 1) }
     }
   }
+}
+
+proof fn pinned_codes_fit(packed: Store, wide: Microcode) {
+  require packed.stands_for(wide), can_keep_pins(wide), keeps_pins(packed.fields, wide)
+  claim packed.fits_decoders(wide)
 }
 
 // Its columns and its dispatch table are no larger than its fields and the microcode call for, and

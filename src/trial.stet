@@ -11,7 +11,7 @@ pub data Trial { wide: State, packed: State, expected: List<u64>? }
 
 pub fn run(machine: Machine, store: Store, program: Program, max_cycles: Int) -> Trial {
   require program.words.size <= (machine.datapath.memory?.size else 0)
-  proved require store.stands_for(machine.microcode), program.is_a_test()
+  proved require store.stands_for(machine.microcode)
   claim never panics
   claim result.expected == program.expected
 

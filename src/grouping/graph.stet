@@ -20,6 +20,24 @@ spec fn Graph.has_clash(self, a: Int, b: Int) -> Bool {
   0 <= a < @clashes.size and 0 <= b < @clashes.size and @clashes[a].has(b) and @clashes[b].has(a)
 }
 
+// Two signals clash just when one of these rows uses both, and the counts are of these rows.
+spec fn Graph.describes(self, rows: [Row]) -> Bool {
+  (every row in rows { are_recorded(row.signals, @clashes) })
+    and are_witnessed(@clashes, rows)
+    and @row_count == rows.size
+    and (every signal, count in @use_counts { count == rows.count(row => row.signals.has(signal)) })
+    and every signal in @signals { @use_counts[signal] > 0 }
+}
+
+// Each clash is in some row.
+spec fn are_witnessed(clashes: [BitSet], rows: [Row]) -> Bool {
+  every a, clashing in clashes {
+    every b: Int {
+      not clashing.has(b) or any row in rows { row.signals.has(a) and row.signals.has(b) }
+    }
+  }
+}
+
 // A field's width only changes at 2, 4, 8… signals, so most moves leave it alone. The slope rewards
 // a move from a small group to a large one, which is a step toward narrowing the small one.
 fn Graph.of(wide: Microcode) -> Graph {
@@ -28,11 +46,11 @@ fn Graph.of(wide: Microcode) -> Graph {
   claim result.clashes.size == wide.signal_count
   claim result.signals == range_list(0, wide.signal_count)
     .filter(signal => wide.uses(signal) and not wide.is_pinned(signal))
-  claim every row in wide.rows { are_recorded(row.signals, result.clashes) }
+  claim result.describes(wide.rows)
 
   var clashes = List.filled(wide.signal_count, BitSet.new())
   for done, row in wide.rows {
-    invariant clashes.size == wide.signal_count
+    invariant clashes.size == wide.signal_count and are_witnessed(clashes, wide.rows)
     invariant every earlier in wide.rows[..done] { are_recorded(earlier.signals, clashes) }
 
     record_clashes(row.signals, edit clashes)

@@ -31,6 +31,10 @@ fn climb_from_neighbors(columns: [Column], row_count: Size, chip: Chip?) -> Choi
 
 // Pairs as many rows as the effort allows, evenly spread, each with its nearest.
 fn neighbors(columns: [Column], row_count: Size) -> List<(Size, Size)> {
+  proved require can_be_tried(columns, row_count)
+  claim never panics
+  claim every pair in result { pair.0 < row_count and pair.1 < row_count }
+
   count = min(row_count, neighbor_effort / (row_count + 1) / (columns.size + 1))
   List.filled_by(count, at => {
     row = at * row_count / count
@@ -41,10 +45,20 @@ fn neighbors(columns: [Column], row_count: Size) -> List<(Size, Size)> {
 // Returns the row that differs from this one in the fewest columns. A copy of it agrees in them
 // all, which tells nothing, so those come last.
 fn nearest_row(columns: [Column], row_count: Size, row: Size) -> Size {
+  proved require can_be_tried(columns, row_count), row < row_count
+  claim never panics
+  claim result < row_count
+
   var distances = List.filled(row_count, 0)
-  for column in columns {
+  for done, column in columns {
+    invariant every distance in distances { distance <= done }
+
     own = column.values[row]
-    for other, value in column.values { distances[other] += Int(value != own) }
+    for other, value in column.values {
+      invariant every at, distance in distances { distance <= done + Int(at < other) }
+
+      distances[other] += Int(value != own)
+    }
   }
 
   distances.find_min_by(distance => (distance == 0, distance))
