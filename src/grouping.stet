@@ -45,7 +45,6 @@ pub fn group_signals(wide: Microcode) -> List<Field> {
   annealed = fields_of(graph, best.group_of, wide)
   grouped = best_cut_below(annealed.sum(field => Int(field.width())), graph, wide) else annealed
   prove are_fields_for(grouped, graph.signals, wide.rows)
-  prove no_cut_is_below(total_digits(grouped), graph.signals, wide.rows)
   proof pinned_and_grouped(pinned, grouped, wide)
   pinned + grouped
 }

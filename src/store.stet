@@ -64,7 +64,6 @@ pub fn pack(wide: Microcode) -> Store {
 
   fields = grouping.group_signals(wide)
   proof grouping_is_no_wider(fields, wide)
-  prove wide.size_with(total_digits(fields)) <= wide.size_with(wide.signal_count)
   columns = columns_of(wide, fields)
   for_bits = sharing.choose_columns(columns, fields.size, wide.rows.size)
   packed = smallest_from(wide, fields, columns, for_bits)

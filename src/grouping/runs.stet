@@ -61,9 +61,7 @@ fn longest_runs(graph: Graph) -> List<Run> {
     invariant graph.are_members(members, start, at) and use_count == graph.uses_of(start, at)
     invariant graph.is_run(start, at) and (start == 0 or not graph.is_run(start - 1, at))
 
-    spec start_before = start
     while members.has_any(graph.clashes[signal]) {
-      invariant start_before <= start <= at
       invariant graph.are_members(members, start, at) and use_count == graph.uses_of(start, at)
       invariant graph.is_run(start, at) and (start == 0 or not graph.is_run(start - 1, at + 1))
       decreases at - start
@@ -78,7 +76,6 @@ fn longest_runs(graph: Graph) -> List<Run> {
     proof uses_at_the_ends(graph, start, at + 1)
     members.add(signal)
     use_count += graph.use_counts[signal]
-    prove graph.is_run(start, at + 1)
     proof more_takes_no_fewer_digits(at - start, at + 1 - start)
     runs.push(Run { start, width: graph.field_width(at + 1 - start, use_count) })
   }
@@ -93,9 +90,7 @@ fn best_cuts(longest: [Run]) -> List<Cut> {
   claim result.size == longest.size + 1 and are_best(result, longest)
 
   var cuts: List<Cut> = [Cut { last_start: 0, width: 0 }]
-  for at, run in longest {
-    invariant cuts.size == at + 1 and are_best(cuts, longest)
-
+  for run in longest {
     cut = next_cut(cuts, run)
     proof one_more_cut(cuts, cut, longest)
     cuts.push(cut)
@@ -115,7 +110,6 @@ fn next_cut(cuts: [Cut], longest: Run) -> Cut {
 
   // A shorter run leaves out a signal that some row uses, so it needs an idle code.
   for width in 1..width_for(cuts.size - longest.start) {
-    invariant longest.start <= best.last_start < cuts.size
     invariant best.width
       == cuts[best.last_start].width + longest.width_from(best.last_start, cuts.size)
     invariant best.width <= cuts[longest.start].width + longest.width

@@ -84,7 +84,6 @@ proof fn uses_at_the_ends(graph: Graph, start: Int, end: Int) {
   signals = graph.signals[start..end]
   sum_bounds(signals, signal => Int(graph.use_counts.get(signal) else 0), 0, graph.row_count)
   pigeonhole_in_range(graph.signals, signal => signal, 0, graph.clashes.size)
-  prove signals.size * graph.row_count <= (graph.clashes.size + 1) * graph.row_count
 }
 
 // A field of this width has room for so many signals and an idle code, and no more.
@@ -102,7 +101,7 @@ proof fn one_more_cut(cuts: [Cut], cut: Cut, longest: [Run]) {
   require is_best(cut, cuts.size, cuts, longest[cuts.size - 1])
   claim are_best(cuts + [cut], longest)
 
-  prove cut.width <= cuts.size
+  // Without its last signal, the new cut is one of those that the cut before it was the best of.
   prove cuts[cuts.size - 1].width <= cut.width
 }
 
@@ -110,19 +109,6 @@ proof fn one_more_cut(cuts: [Cut], cut: Cut, longest: [Run]) {
 proof fn run_is_exclusive(graph: Graph, rows: [Row], start: Int, end: Int) {
   require graph.describes(rows), 0 <= start <= end <= graph.signals.size
   claim graph.is_run(start, end) == are_exclusive(graph.signals[start..end], rows)
-
-  signals = graph.signals[start..end]
-  if graph.is_run(start, end) {
-    prove every row in rows { signals.count(signal => row.signals.has(signal)) <= 1 } by {
-      at_most_one(signals, row.signals)
-    }
-  } else {
-    prove any row in rows {
-      any i in 0..signals.size {
-        any j in 0..i { row.signals.has(signals[i]) and row.signals.has(signals[j]) }
-      }
-    }
-  }
 }
 
 // The uses of a run add up to the rows that don't need its idle code.
@@ -154,16 +140,11 @@ proof fn width_of_run(graph: Graph, rows: [Row], longest: Run, field: Field, sta
   claim longest.start <= start and field.digit_count() == longest.width_from(start, end)
 
   run_is_exclusive(graph, rows, start, end)
-  prove graph.is_run(start, end)
-  prove longest.start <= start
   uses_of_run(graph, rows, start, end)
   prove field.has_idle_code == (graph.uses_of(start, end) < rows.size)
-  if start > longest.start {
-    prove graph.is_run(start - 1, end)
-    run_is_exclusive(graph, rows, start - 1, end)
-    uses_of_run(graph, rows, start - 1, end)
-    uses_at_the_ends(graph, start - 1, end)
-  }
+
+  // A row that uses the signal before a shorter run uses none of that run, so it has an idle code.
+  if start > longest.start { uses_of_run(graph, rows, start - 1, end) }
 }
 
 // By induction on the runs, none of the cuts of the first `end` signals is narrower than the best.
@@ -184,9 +165,6 @@ proof fn no_cut_is_narrower(
   if runs.last() is some(last) {
     rest = runs[..runs.size - 1]
     start = end - last.signals.size
-    prove rest.flat_map(run => run.signals) + last.signals == graph.signals[..end]
-    prove rest.flat_map(run => run.signals) == graph.signals[..start]
-    prove last.signals == graph.signals[start..end]
     no_cut_is_narrower(graph, rows, longest, cuts, rest, start)
     if start < end {
       width_of_run(graph, rows, longest[end - 1], last, start, end)

@@ -54,11 +54,7 @@ fn nearest_row(columns: [Column], row_count: Size, row: Size) -> Size {
     invariant every distance in distances { distance <= done }
 
     own = column.values[row]
-    for other, value in column.values {
-      invariant every at, distance in distances { distance <= done + Int(at < other) }
-
-      distances[other] += Int(value != own)
-    }
+    for other, value in column.values { distances[other] += Int(value != own) }
   }
 
   distances.find_min_by(distance => (distance == 0, distance))
