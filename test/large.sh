@@ -65,3 +65,23 @@ awk 'BEGIN {
 }' > machine
 timeout 50 "$PROGRAM" machine > out
 grep -q '^  bits 0-15  *pinned  *0=(none) 1=s59999 .* 60000=s0$' out
+
+# The largest store whose second tables are all tried: 16 fields and 1,000 rows. Its one noisy field
+# stays, and the 15 others, which follow eight words, move.
+awk 'function below(n) { seed = (seed * 16807) % 2147483647; return seed % n }
+BEGIN {
+  seed = 1
+  for (s = 0; s < 16; s++) print "signal s" s "\nfield s" s
+  for (w = 0; w < 8; w++) for (s = 1; s < 16; s++) if (below(2)) word[w] = word[w] " s" s
+  print "top:"
+  for (r = 0; r < 1000; r++) print (below(2) ? "s0" : "") word[below(8)] " -> top"
+}' > machine
+timeout 10 "$PROGRAM" machine > out
+grep -q '^two levels  1000 x 4 + 8 x 16 ' out
+timeout 10 "$PROGRAM" machine --chip 64x4 > out
+grep -q '^Chips to buy: 20 of ' out
+
+# 200 sets of 15 signals, declared set by set, take no more than four bits each.
+machine 4096 200 15 4096 > machine
+timeout 50 "$PROGRAM" machine > out
+awk '$1 == "wide" { rest = $4 - 3001 } $1 == "one" { exit $5 - rest > 200 * 4 + 1 }' out
