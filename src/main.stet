@@ -151,7 +151,7 @@ fn main() -> u8 {
   // All output goes through `print`, which reports it if it's lost. cli could print to the console,
   // but never does.
   claim never uses Console except [print, cli.read, cli.report]
-  claim Console.line never called
+  claim Console.line never called and Console.print never called
 
   run_command_line() catch failure {
     match failure {
