@@ -1,9 +1,7 @@
 # Notes
 
 ## Open questions
-- What should happen if a row uses two signals of one pinned field? No code can stand for both, so
-  keeping the pin would break rules 1 and 2, and splitting the field would break rule 10. For now
-  it's a mistake in the file. It's reported at the first such row, and names the `field` line too.
+None.
 
 ## Rules that must always hold
 1. Every packed row expands to exactly its original signals and successor.
@@ -47,6 +45,8 @@
 - A pin fixes a field's codes, and not its place. Its table and its bits may change with the rows or
   the chip.
 - `field` is a keyword in a program's file too, so it can't be a label there.
+- A row that uses two signals of one pinned field is reported at the first such row, and the error
+  names the `field` line too.
 - A machine is refused if a row sets the same register, bus, memory or printer twice, or if its last
   row could go on to a row below it.
 - A file is UTF-8, and its lines end with LF or CR LF. Any other break inside a line is refused,

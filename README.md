@@ -30,6 +30,20 @@ cycles. Each number that a program prints takes 16 bytes of memory until that pr
 The command exits with 1 if a program fails, 2 for a bad file or option, 3 if output was lost or an
 image can't be written, and 141 if the pipe that it prints to is closed. That goes for `--help` too.
 
+## How small the store gets
+
+Take the signals that are used and not pinned, in their declared order, and cut them anywhere into
+runs, so that no row uses two of a run. Their fields never take more bits than the best such cut. So
+it helps to declare signals that belong together next to each other.
+
+With up to 16 fields and 1,000 rows, the store has the fewest bits that are possible for its fields.
+With `--chip`, it has the fewest chips and then bits, among the layouts that are allowed. In a
+larger machine, the search also looks for signals that repeat together among many that don't.
+
+Otherwise the searches may miss. Narrower fields may exist, and in a larger machine, so may a better
+second table, even where none was used. The fields are chosen without regard to the second level, so
+other fields might also give a smaller store.
+
 ## Chips and their images
 
     tmp/micropack examples/campus8.machine examples/fibonacci.program --chip 64x8 --images tmp/roms
@@ -135,6 +149,9 @@ Each instruction, label or number is one word, loaded from address 0. Everything
 and the machine starts at its first row. A program passes if it halts, prints what it expects, and
 leaves both versions with the same output, cycle count, registers and memory.
 
+An instruction's name assembles to its bare opcode. If the opcode is only part of a word, as with
+`wire op 4 = ir >> 4`, write the words as numbers, such as `0x13`.
+
 A program with no word and no `expect` line would test nothing, so it's a mistake in its file.
 Comments and the labels that begin lines aren't words.
 
@@ -150,6 +167,7 @@ the chip, the programs and the folder that you named, and prints or saves what e
   opcode has its original first row.
 - No row uses two signals of the same field. Each signal that's used or pinned has just one code, in
   one field. A field has a code for "none" only if it's pinned or some row needs it.
+- The fields that aren't pinned never take more bits than any cut of their signals into runs.
 - A pinned field has just its own signals, and no other field has any of them. In every row, its
   bits hold the pinned code of the signal that's on, or 0 if none is.
 - The packed size is the sum of the first, second and dispatch tables, and no row depends on a bit
@@ -184,6 +202,8 @@ the chip, the programs and the folder that you named, and prints or saves what e
 - A program passes exactly when both versions halt in the same state, with any output that it
   expects. If no error stops the command, it succeeds exactly when all of its test runs pass.
 - The machine and the programs are loaded before any of the layout is printed.
+- All standard output, even the help, goes through one function. That the command then exits with 3
+  if it's lost is only tested.
 
 **Also checked on every run,** though it's proved that these checks pass: each packed row is
 expanded and compared with its original, and each field is compared with every row.
@@ -203,12 +223,13 @@ expanded and compared with its original, and each field is compared with every r
 - That a folder with files in it is refused, and so that none of them is overwritten.
 - That a run leaves all of its images or none. Tests fill the disk, fail each change to it in turn,
   and have several runs write to one folder at once.
-- That the chips are the fewest for those fields. The search goes through every choice of what to
-  move that could be better, but its effort is fixed at about a second's work, which can be too
-  little for dozens of fields or thousands of rows. In the tests it finds the best choice.
-- How small the store gets. Both searches are heuristic, and the fields are chosen without regard to
-  the second level. So a smaller layout may exist, even one with a second level where none was used.
-  On the small cases in the tests, each search finds the best answer that trying everything does.
+- That with up to 16 fields and 1,000 rows, the bits or the chips are the fewest for those fields.
+  Random stores of up to 11 fields are compared with every choice of what to move, and one of the
+  largest size with its known best.
+- How small any other store gets. In the tests, 24 signals that hold one of 128 patterns are always
+  found among 64 random ones, in 512 rows. With `--chip`, the search goes through every choice that
+  could be better, but its effort is fixed at about a second's work, which can be too little for
+  dozens of fields or thousands of rows.
 - How long it takes. The example is packed at once. 65,536 rows of 960 signals take from about a
   second, if the rows repeat and the signals fall into clear fields, to about a minute if they're
   random. Time and memory can grow with the square of the number of signals. `--chip` searches a
