@@ -1,7 +1,8 @@
 // These tests run the real main on a simulated computer.
 import server/scenarios { CommandResult, run_command, start_command }
 
-const counter = """
+// Each instruction is one row, so no row branches. A program counts by repeating `inc`.
+const stepping_counter = """
   memory 4 4
   register pc 2
   register n 4
@@ -18,7 +19,7 @@ const counter = """
   instruction out 2: show -> top
   """
 
-const counter_report = """
+const stepping_counter_report = """
   First table: 4 words of 4 bits
     bits 0-1  field   0=fetch 1=up 2=show 3=stop
     bits 2-3  step    1=goto 2=dispatch
@@ -38,24 +39,19 @@ const counter_report = """
 
   """
 
-fn with_tool(scene: fn()) {
-  files = [
-    ("counter", counter),
-    ("broken", "signal a\n\nb -> x"),
-    ("good", "inc out out end\nexpect 1 1"),
-    ("wrong", "out end\nexpect 1"),
-    ("endless", "inc out inc out"),
-    ("typo", "inc\nuot"),
-    ("returns", "# Prints 0, so it should fail.\rexpect 1\rout end\r"),
-  ]
-  scenarios.run(main, autostart: false, files: files.map(x => (x.0, x.1.bytes)), scene)
+// Runs the scene on a computer that has the command, and just these files.
+fn with_files(files: [(Str, Str)], scene: fn()) {
+  scenarios.run(main, autostart: false, files: files.map(file => (file.0, file.1.bytes)), scene)
 }
 
+// A program that passes on the stepping counter.
+const prints_one_twice = "inc out out end\nexpect 1 1"
+
 test "prints the layout and the bits saved" with scenarios {
-  with_tool(() => {
-    expect run_command("counter") == CommandResult { stdout: counter_report }
+  with_files([("counter", stepping_counter)], () => {
+    expect run_command("counter") == CommandResult { stdout: stepping_counter_report }
     expect run_command("counter --tables").stdout
-      == counter_report
+      == stepping_counter_report
         + "\nfirst 0 1000\nfirst 1 0111\nfirst 2 0101\nfirst 3 0110\n"
         + "dispatch 0 01\ndispatch 1 10\ndispatch 2 11\ndispatch 3 01\n"
   })
@@ -72,8 +68,9 @@ test "runs a program on both versions" with scenarios {
 
     """
 
-  with_tool(() => {
-    expect run_command("counter good") == CommandResult { stdout: counter_report + results }
+  with_files([("counter", stepping_counter), ("good", prints_one_twice)], () => {
+    expect run_command("counter good")
+      == CommandResult { stdout: stepping_counter_report + results }
     expect run_command("counter good --max-cycles 8").exit_code == 0
     expect run_command("counter good --max-cycles 7").exit_code == 1
   })
@@ -96,15 +93,29 @@ test "a program that fails ends it with 1, after the others have run" with scena
 
     """
 
-  with_tool(() => {
+  files: [(Str, Str)] = [
+    ("counter", stepping_counter),
+    ("good", prints_one_twice),
+    ("wrong", "out end\nexpect 1"),
+    ("endless", "inc out inc out"),
+  ]
+
+  with_files(files, () => {
     expect run_command("counter wrong endless --max-cycles 100")
-      == CommandResult { exit_code: 1, stdout: counter_report + results }
+      == CommandResult { exit_code: 1, stdout: stepping_counter_report + results }
     expect run_command("counter wrong good").exit_code == 1
   })
 }
 
 test "a bad file ends it with 2, and says where the mistake is" with scenarios {
-  with_tool(() => {
+  files: [(Str, Str)] = [
+    ("counter", stepping_counter),
+    ("broken", "signal a\n\nb -> x"),
+    ("good", prints_one_twice),
+    ("typo", "inc\nuot"),
+  ]
+
+  with_files(files, () => {
     expect run_command("broken") == CommandResult {
       exit_code: 2,
       stderr: "micropack: broken:3: no signal above is named 'b'\n",
@@ -123,7 +134,12 @@ test "a bad file ends it with 2, and says where the mistake is" with scenarios {
 }
 
 test "a program whose lines end in CR alone isn't taken for one long comment" with scenarios {
-  with_tool(() => {
+  files: [(Str, Str)] = [
+    ("counter", stepping_counter),
+    ("returns", "# Prints 0, so it should fail.\rexpect 1\rout end\r"),
+  ]
+
+  with_files(files, () => {
     expect run_command("counter returns") == CommandResult {
       exit_code: 2,
       stderr: "micropack: returns:1: a line has to end with LF or CR LF\n",
@@ -133,7 +149,7 @@ test "a program whose lines end in CR alone isn't taken for one long comment" wi
 
 test "a reader that goes away ends the tool with 141" with scenarios {
   command = each("counter", "--help")
-  with_tool(() => {
+  with_files([("counter", stepping_counter)], () => {
     process = start_command(command)
     process.close_output()
     expect process.wait_for_exit(1m) == 141
@@ -186,11 +202,11 @@ test "the files that get damaged start out sound" {
 // A thorough run damages these files' bytes and the arguments, and fails if the command panics.
 test "the command takes files that have every part of both formats" with scenarios {
   (machine_text, program_text) = every_feature.cut_text("===")
-  files = [
+  files: [(Str, Str)] = [
     ("machine", "\u{feff}# é\r\n{machine_text}"),
     ("program", "{program_text else ""} # 0b1\n"),
   ]
-  scenarios.run(main, autostart: false, files: files.map(x => (x.0, x.1.bytes)), () => {
+  with_files(files, () => {
     ran = run_command("machine program --tables --max-cycles 100")
     expect ran.exit_code == 0 and ran.stdout.ends_with("1 of 1 program passed.\n")
 
@@ -218,13 +234,13 @@ test "--chip counts the chips of each version, and lists those to buy" with scen
 
     """
 
-  with_tool(() => {
+  with_files([("counter", stepping_counter)], () => {
     expect run_command("counter --chip 2x3 --tables").stdout.contains(listing)
   })
 }
 
 test "a chip that can't be bought is a bad option" with scenarios {
-  with_tool(() => {
+  with_files([("counter", stepping_counter)], () => {
     for chip in ["100x8", "1x8", "8x33", "8"] {
       ran = run_command("counter --chip {chip}")
       expect ran.exit_code == 2 and ran.stdout == "" and ran.stderr.contains("--chip")
@@ -233,15 +249,18 @@ test "a chip that can't be bought is a bad option" with scenarios {
 }
 
 test "1,000 chips are listed, and one more is refused" with scenarios {
-  with_tool(() => {
-    // Each row takes one bit, for its step.
-    scenarios.write_file("most", "signal a\ntop: {"a\n".repeat(1999)}a -> top")
+  // Each row takes one bit, for its step.
+  files: [(Str, Str)] = [
+    ("most", "signal a\ntop: {"a\n".repeat(1999)}a -> top"),
+    ("more", "signal a\ntop: {"a\n".repeat(2000)}a -> top"),
+  ]
+
+  with_files(files, () => {
     ran = run_command("most --chip 2x1")
     expect ran.exit_code == 0 and ran.stdout.contains("2000 x 2       4,000  2,000\n")
     expect ran.stdout.contains("Chips to buy: 1,000 of 2 x 1\n")
     expect ran.stdout.ends_with("first-999-0: words 1998-1999, bits 0-0, sum 01fd\n")
 
-    scenarios.write_file("more", "signal a\ntop: {"a\n".repeat(2000)}a -> top")
     expect run_command("more --chip 2x1") == CommandResult {
       exit_code: 2,
       stderr: "micropack: the packed store needs 1,001 chips of 2x1, and the limit is 1,000\n",
@@ -250,9 +269,8 @@ test "1,000 chips are listed, and one more is refused" with scenarios {
 }
 
 // Each letter is a signal, and the rows have semicolons between them.
-fn write_machine(letters: Str, rows: Str) {
-  signals = letters.char_list().map(letter => "signal {letter}\n").join("")
-  scenarios.write_file("m.machine", signals + rows.replace(";", "\n"))
+fn lettered_machine(letters: Str, rows: Str) -> Text {
+  letters.char_list().map(letter => "signal {letter}\n").join("") + rows.replace(";", "\n")
 }
 
 test "a second level is chosen for the fewest chips" with scenarios {
@@ -296,8 +314,7 @@ test "a second level is chosen for the fewest chips" with scenarios {
 
     """
 
-  with_tool(() => {
-    write_machine("abcde", rows)
+  with_files([("m.machine", lettered_machine("abcde", rows))], () => {
     expect run_command("--chip 4x4 --tables m.machine") == CommandResult { stdout }
   })
 }
@@ -328,13 +345,12 @@ test "a second level that saves only bits isn't used" with scenarios {
 
     """
 
-  with_tool(() => {
-    write_machine("abcde", rows)
+  with_files([("m.machine", lettered_machine("abcde", rows))], () => {
     expect run_command("--chip 8x4 m.machine") == CommandResult { stdout }
   })
 }
 
-test "nor is one that saves only chips" with scenarios {
+test "a second level that saves only chips isn't used" with scenarios {
   rows = "top: -> next; a d; b d; a b; c d; a c; b c; a b c d; -> next; a d; b d; a b; c d; a c; b c; a b c d -> top"
   stdout = """
     First table: 16 words of 5 bits
@@ -364,8 +380,7 @@ test "nor is one that saves only chips" with scenarios {
 
     """
 
-  with_tool(() => {
-    write_machine("abcd", rows)
+  with_files([("m.machine", lettered_machine("abcd", rows))], () => {
     expect run_command("--chip 4x4 m.machine") == CommandResult { stdout }
   })
 }
@@ -379,7 +394,8 @@ test "the example takes few chips" {
     <= most
 }
 
-const long_counter = """
+// Its instruction `count` takes three rows, and branches back for as long as n is below 3.
+const looping_counter = """
   memory 16 4
   register pc 4
   register n 8
@@ -400,6 +416,9 @@ const long_counter = """
     stop -> fetch
 
   """
+
+// A program that passes on the looping counter.
+const counts_to_four = "expect 1 2 3 4\ncount count\nend\n"
 
 test "images are written once every program passes, and never over others" with scenarios {
   listing = """
@@ -453,10 +472,13 @@ test "images are written once every program passes, and never over others" with 
 
     """
 
-  with_tool(() => {
-    scenarios.write_file("counter.machine", long_counter)
-    scenarios.write_file("good.program", "expect 1 2 3 4\ncount count\nend\n")
-    scenarios.write_file("bad.program", "expect 1 2 3\ncount count\nend\n")
+  files: [(Str, Str)] = [
+    ("counter.machine", looping_counter),
+    ("good.program", counts_to_four),
+    ("bad.program", "expect 1 2 3\ncount count\nend\n"),
+  ]
+
+  with_files(files, () => {
     command = "--chip 8x4 --images out counter.machine"
     expect run_command("{command} bad.program")
       == CommandResult { exit_code: 1, stdout: listing + failed }
@@ -509,8 +531,7 @@ test "a word of 12 bits takes two bytes, with the low one first" with scenarios 
 
     """
 
-  with_tool(() => {
-    write_machine("abcdefghijklm", rows)
+  with_files([("m.machine", lettered_machine("abcdefghijklm", rows))], () => {
     expect run_command("--chip 4x12 --images roms m.machine") == CommandResult { stdout }
     expect scenarios.read_file_bytes("roms/first-0-0.bin")
       == [0xff, 0xff, 0x00, 0xf0, 0xe5, 0xf4, 0xff, 0xff]
@@ -520,8 +541,7 @@ test "a word of 12 bits takes two bytes, with the low one first" with scenarios 
 }
 
 test "one image is counted as one, and its folder is named as it was given" with scenarios {
-  with_tool(() => {
-    write_machine("a", "top: a -> top")
+  with_files([("m.machine", lettered_machine("a", "top: a -> top"))], () => {
     expect run_command("m.machine --chip 2x8 --images ./a/b/").stdout
       .ends_with("sum 01fe\n\nWrote 1 image to ./a/b/.\n")
     expect scenarios.read_file_bytes("a/b/first-0-0.bin") == [0xff, 0xff]
@@ -529,7 +549,7 @@ test "one image is counted as one, and its folder is named as it was given" with
 }
 
 test "--images needs --chip, and a folder" with scenarios {
-  with_tool(() => {
+  with_files([("counter", stepping_counter), ("good", prints_one_twice)], () => {
     expect run_command("counter --images out")
       == CommandResult { exit_code: 2, stderr: "micropack: --images needs --chip (see --help)\n" }
     expect run_command("counter --chip 8x4 --images good") == CommandResult {
@@ -540,7 +560,7 @@ test "--images needs --chip, and a folder" with scenarios {
 }
 
 test "an image that can't be written ends it with 3" with scenarios {
-  with_tool(() => {
+  with_files([("counter", stepping_counter), ("good", prints_one_twice)], () => {
     expect run_command("counter --chip 8x4 --images good/out") == CommandResult {
       exit_code: 3,
       stdout: run_command("counter --chip 8x4").stdout,
@@ -550,7 +570,7 @@ test "an image that can't be written ends it with 3" with scenarios {
 }
 
 test "no image is written if the printout that says how to wire it is lost" with scenarios {
-  with_tool(() => {
+  with_files([("counter", stepping_counter)], () => {
     process = start_command("counter --chip 8x4 --images out")
     process.close_output()
     expect process.wait_for_exit(1m) == 141
@@ -558,14 +578,13 @@ test "no image is written if the printout that says how to wire it is lost" with
   })
 }
 
-// Writes the long counter with a `field` line below the line that ends with `above`.
-fn write_pinned_counter(above: Str, field_line: Str) {
-  text = long_counter.replace("{above}\n", "{above}\n{field_line}\n")
-  scenarios.write_file("counter.machine", text)
+// Returns the looping counter with a `field` line below the line that ends with `above`.
+fn pinned_counter(above: Str, field_line: Str) -> Text {
+  looping_counter.replace("{above}\n", "{above}\n{field_line}\n")
 }
 
 // Opcode 1 leads to row 1, and all the others to row 4.
-fn long_counter_dispatch() -> Text {
+fn looping_counter_dispatch() -> Text {
   rows = List.filled_by(16, opcode => if opcode == 1 { "001" } else { "100" })
   List.filled_by(16, opcode => "dispatch {opcode.zero_pad(2)} {rows[opcode]}\n").join("")
 }
@@ -597,9 +616,12 @@ test "a pinned field has the codes of its line, and programs run on it" with sce
 
     """
 
-  with_tool(() => {
-    write_pinned_counter("signal spare", "field stop show read up")
-    scenarios.write_file("good.program", "expect 1 2 3 4\ncount count\nend\n")
+  files: [(Str, Str)] = [
+    ("counter.machine", pinned_counter("signal spare", "field stop show read up")),
+    ("good.program", counts_to_four),
+  ]
+
+  with_files(files, () => {
     expect run_command("counter.machine good.program") == CommandResult { stdout }
   })
 }
@@ -632,10 +654,10 @@ test "no signal joins a pinned field, even to save a bit" with scenarios {
 
     """
 
-  with_tool(() => {
-    write_pinned_counter("  up", "field up   # between two rows")
+  pinned = pinned_counter("  up", "field up   # between two rows")
+  with_files([("counter.machine", pinned)], () => {
     expect run_command("--tables counter.machine")
-      == CommandResult { stdout: stdout + long_counter_dispatch() }
+      == CommandResult { stdout: stdout + looping_counter_dispatch() }
   })
 }
 
@@ -671,10 +693,9 @@ test "a pinned signal that's never on keeps its code, and is listed" with scenar
 
     """
 
-  with_tool(() => {
-    write_pinned_counter("stop -> fetch", "field spare up")
+  with_files([("counter.machine", pinned_counter("stop -> fetch", "field spare up"))], () => {
     expect run_command("--tables --chip 16x8 counter.machine")
-      == CommandResult { stdout: stdout + long_counter_dispatch() }
+      == CommandResult { stdout: stdout + looping_counter_dispatch() }
   })
 }
 
@@ -708,8 +729,7 @@ test "a pinned field that every row uses keeps code 0" with scenarios {
 
     """
 
-  with_tool(() => {
-    scenarios.write_file("clock.machine", clock)
+  with_files([("clock.machine", clock)], () => {
     expect run_command("--tables clock.machine") == CommandResult { stdout }
   })
 }
@@ -789,8 +809,7 @@ test "pinned fields come first in each table, in the order of their lines" with 
 
     """
 
-  with_tool(() => {
-    scenarios.write_file("moves.machine", moves)
+  with_files([("moves.machine", moves)], () => {
     expect run_command("--tables moves.machine") == CommandResult { stdout }
   })
 }
@@ -815,8 +834,7 @@ test "a mistake about a pinned field ends it with 2, before anything is printed"
     ),
   )
 
-  with_tool(() => {
-    scenarios.write_file("bad.machine", text)
+  with_files([("bad.machine", text)], () => {
     expect run_command("bad.machine")
       == CommandResult { exit_code: 2, stderr: "micropack: bad.machine:{mistake}\n" }
   })
@@ -854,13 +872,12 @@ test "conditions take their step codes in the order that they're declared" with 
 
     """
 
-  with_tool(() => {
-    scenarios.write_file("flags.machine", flags)
+  with_files([("flags.machine", flags)], () => {
     expect run_command("--tables flags.machine") == CommandResult { stdout }
   })
 }
 
-test "that goes for buses and wires too, and one that no row tests has no code" with scenarios {
+test "buses and wires take step codes in order, unless no row tests them" with scenarios {
   mixed = """
     register n 4
     bus ready 1
@@ -912,15 +929,13 @@ test "that goes for buses and wires too, and one that no row tests has no code" 
 
     """
 
-  with_tool(() => {
-    scenarios.write_file("mixed.machine", mixed)
-    scenarios.write_file("count.program", "expect 1 2 3\n")
+  with_files([("mixed.machine", mixed), ("count.program", "expect 1 2 3\n")], () => {
     expect run_command("--tables --chip 8x8 mixed.machine count.program")
       == CommandResult { stdout }
   })
 }
 
-const sets: [u8] = embed "../test/machines/sets.machine"
+const sets: Str = embed "../test/machines/sets.machine"
 
 test "signals that are declared set by set get a field for each set" with scenarios {
   var stdout = "First table: 512 words of 49 bits\n"
@@ -952,14 +967,13 @@ test "signals that are declared set by set get a field for each set" with scenar
 
     """)
 
-  with_tool(() => {
-    scenarios.write_file("sets.machine", sets)
+  with_files([("sets.machine", sets)], () => {
     expect run_command("--chip 512x8 sets.machine") == CommandResult { stdout }
   })
 }
 
-const none_machine: [u8] = embed "../test/machines/none.machine"
-const poor_machine: [u8] = embed "../test/machines/poor.machine"
+const slight_saving: Str = embed "../test/machines/slight_saving.machine"
+const several_savings: Str = embed "../test/machines/several_savings.machine"
 
 test "a second table is found though it saves only 8 bits" with scenarios {
   stdout = """
@@ -988,9 +1002,8 @@ test "a second table is found though it saves only 8 bits" with scenarios {
 
     """
 
-  with_tool(() => {
-    scenarios.write_file("none.machine", none_machine)
-    expect run_command("none.machine") == CommandResult { stdout }
+  with_files([("m.machine", slight_saving)], () => {
+    expect run_command("m.machine") == CommandResult { stdout }
   })
 }
 
@@ -1022,23 +1035,25 @@ test "the best second table is found, and not just one that saves bits" with sce
 
     """
 
-  with_tool(() => {
-    scenarios.write_file("poor.machine", poor_machine)
-    expect run_command("poor.machine") == CommandResult { stdout }
+  with_files([("m.machine", several_savings)], () => {
+    expect run_command("m.machine") == CommandResult { stdout }
   })
 }
 
 test "an empty program is a mistake, so nothing is printed and no image is written" with scenarios {
   message = "1: the program has no word and no expect line\n"
-  with_tool(() => {
-    scenarios.write_file("counter.machine", long_counter)
-    scenarios.write_file("good.program", "expect 1 2 3 4\ncount count\nend\n")
-    scenarios.write_file("empty.program", "")
+  files: [(Str, Str)] = [
+    ("counter.machine", looping_counter),
+    ("good.program", counts_to_four),
+    ("empty.program", ""),
+    ("draft.program", "# To be written.\n\nstart:\n"),
+  ]
+
+  with_files(files, () => {
     expect run_command("--chip 8x4 --images out counter.machine good.program empty.program")
       == CommandResult { exit_code: 2, stderr: "micropack: empty.program:{message}" }
     expect scenarios.read_file_bytes("out/first-0-0.bin") is none
 
-    scenarios.write_file("draft.program", "# To be written.\n\nstart:\n")
     expect run_command("counter.machine draft.program")
       == CommandResult { exit_code: 2, stderr: "micropack: draft.program:{message}" }
   })
@@ -1075,10 +1090,13 @@ test "a program with only words, or only an expect line, runs" with scenarios {
 
     """
 
-  with_tool(() => {
-    scenarios.write_file("counter.machine", long_counter)
-    scenarios.write_file("silent.program", "expect\n")
-    scenarios.write_file("plain.program", "count end\n")
+  files: [(Str, Str)] = [
+    ("counter.machine", looping_counter),
+    ("silent.program", "expect\n"),
+    ("plain.program", "count end\n"),
+  ]
+
+  with_files(files, () => {
     expect run_command("counter.machine silent.program plain.program") == CommandResult { stdout }
   })
 }

@@ -1,3 +1,4 @@
+# Eleven pinned fields and 64 rows. Several second tables save bits, and the best one saves 88.
 signal a1
 signal a2
 signal a3

@@ -1,3 +1,4 @@
+# Ten pinned fields and 32 rows. Even the best second table saves only 8 of their 480 bits.
 signal a1
 signal a2
 signal a3
