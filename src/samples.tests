@@ -15,6 +15,11 @@ pub fn lettered(words: Str) -> Microcode {
   Microcode { signal_count, rows, dispatch_table: [] }
 }
 
+// Returns a machine's file. Each letter is a signal, and the rows have semicolons between them.
+pub fn lettered_machine(letters: Str, rows: Str) -> Text {
+  letters.char_list().map(letter => "signal {letter}\n").join("") + rows.replace(";", "\n")
+}
+
 // Each row uses each signal with the given chance.
 pub fn scattered(seed: Int, row_count: Size, signal_count: Size, chance: F64) -> Microcode {
   var rng = random.new(seed)
