@@ -1,6 +1,5 @@
-// The tests here and in command/ run the real main on a simulated computer. These are about what
-// could crash it, and those in command/ are about what it prints and writes, with a file for each
-// subject.
+// The tests here and in command/ run the real main on a simulated computer. Those here are about
+// closed output and damaged files, and command/ has a file for each other subject.
 import server/scenarios { run_command, start_command }
 import ./command/counters { stepping_counter }
 

@@ -159,3 +159,125 @@ test "1,000 chips are listed, and one more is refused" with scenarios {
     }
   })
 }
+
+test "all three tables are listed in order, chip by chip and then word by word" with scenarios {
+  three = """
+    register op 2
+    signal a_out
+    signal b_out
+    signal c_out
+    signal a_in
+    signal b_in
+    signal c_in
+    signal lamp
+    signal beep
+    field a_out b_out c_out
+    field a_in b_in c_in
+    field lamp
+    field beep
+    dispatch op else top
+    top: c_out a_in
+      c_out a_in beep
+      c_out a_in beep -> dispatch
+    instruction one 1: c_out a_in
+      c_out a_in
+      a_out b_in lamp
+      c_out a_in beep
+      a_out b_in lamp
+      c_out a_in -> top
+    instruction two 2: b_out c_in lamp
+      b_out c_in lamp
+      c_out a_in beep
+      a_out b_in lamp
+      b_out c_in lamp beep
+      b_out c_in lamp beep
+      c_out a_in beep
+      b_out c_in lamp
+      b_out c_in lamp beep
+      b_out c_in lamp beep
+      b_out c_in lamp
+      a_out b_in lamp
+      c_out a_in
+      b_out c_in lamp
+      c_out a_in beep -> top
+
+    """
+
+  stdout = """
+    First table: 24 words of 4 bits
+      bit 0     pinned   0=(none) 1=beep
+      no bits   target   the row that goto and if lead to
+      bits 1-3  pointer  a word of the second table
+
+    Second table: 5 words of 7 bits
+      bits 0-1  pinned  0=(none) 1=a_out 2=b_out 3=c_out
+      bits 2-3  pinned  0=(none) 1=a_in 2=b_in 3=c_in
+      bit 4     pinned  0=(none) 1=lamp
+      bits 5-6  step    0=next 1=goto 2=dispatch
+
+    Dispatch table: 4 words of 4 bits
+      the first row for each value of op
+
+    Version     Words x width           Bits  Chips
+    wide        24 x 10 + 4 x 4          256     10
+    one level   24 x 8 + 4 x 4           208      7
+    two levels  24 x 4 + 5 x 7 + 4 x 4   147      6
+    Saved 109 of 256 bits (42.6%).
+
+    Chips to buy: 6 of 8 x 4
+    first-0-0: words 0-7, bits 0-3, sum 078d
+    first-1-0: words 8-15, bits 0-3, sum 07ae
+    first-2-0: words 16-23, bits 0-3, sum 07b5
+    second-0-0: words 0-4, bits 0-3, sum 07d9
+    second-0-1: words 0-4, bits 4-6, sum 07dd
+    dispatch-0-0: words 0-3, bits 0-3, sum 07c8
+
+    first 00 0000
+    first 01 0001
+    first 02 0011
+    first 03 0000
+    first 04 0000
+    first 05 0100
+    first 06 0001
+    first 07 0100
+    first 08 0110
+    first 09 1000
+    first 10 1000
+    first 11 0001
+    first 12 0100
+    first 13 1001
+    first 14 1001
+    first 15 0001
+    first 16 1000
+    first 17 1001
+    first 18 1001
+    first 19 1000
+    first 20 0100
+    first 21 0000
+    first 22 1000
+    first 23 0111
+    second 0 0000111
+    second 1 1000111
+    second 2 0011001
+    second 3 0100111
+    second 4 0011110
+    dispatch 0 0000
+    dispatch 1 0011
+    dispatch 2 1001
+    dispatch 3 0000
+
+    """
+
+  with_files([("three.machine", three)], () => {
+    expect run_command("--tables --chip 8x4 three.machine") == CommandResult { stdout }
+  })
+}
+
+test "rows with no signals count toward the limit on chips" with scenarios {
+  with_files([("long.machine", "top:\n{"-> next\n".repeat(2000)}-> top\n")], () => {
+    expect run_command("--chip 2x1 long.machine") == CommandResult {
+      exit_code: 2,
+      stderr: "micropack: the packed store needs 1,001 chips of 2x1, and the limit is 1,000\n",
+    }
+  })
+}

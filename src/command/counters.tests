@@ -1,4 +1,4 @@
-// Two small machines that count, and a program for each, for the tests of the command.
+// Small machines that count, and programs for them, for the tests of the command.
 
 // Each instruction is one row, so no row branches. A program counts by repeating `inc`.
 pub const stepping_counter = """
@@ -66,3 +66,24 @@ pub const looping_counter = """
 
 // A program that passes on the looping counter.
 pub const counts_to_four = "expect 1 2 3 4\ncount count\nend\n"
+
+// It has an instruction `jmp`, so a program can loop or skip. Its fields are pinned.
+pub const jumping_counter = """
+  memory 8 4
+  register pc 4
+  register n 4
+  bus opcode 2
+  signal read: opcode = memory[pc], pc = pc + 1
+  signal jump: pc = memory[pc]
+  signal up: n = n + 1
+  signal show: print n
+  signal stop: halt
+  field read jump up stop
+  field show
+  dispatch opcode else end
+  fetch: read -> dispatch
+  instruction end 0: stop -> fetch
+  instruction tick 1: up show -> fetch
+  instruction jmp 2: jump -> fetch
+
+  """

@@ -1,7 +1,9 @@
 // Bad files and bad options, which end the command with 2 before it prints anything.
 import server/scenarios { CommandResult, run_command }
 import ../main { with_files }
-import ./counters { counts_to_four, looping_counter, prints_one_twice, stepping_counter }
+import ./counters {
+  counts_to_four, jumping_counter, looping_counter, prints_one_twice, stepping_counter,
+}
 
 test "a bad file ends it with 2, and says where the mistake is" with scenarios {
   files: [(Str, Str)] = [
@@ -29,6 +31,16 @@ test "a bad file ends it with 2, and says where the mistake is" with scenarios {
   })
 }
 
+test "a row that drives a bus twice is a mistake" with scenarios {
+  twice = "bus data 8\nsignal one: data = 1\nsignal two: data = 2\ntop: one\none two -> top\n"
+  with_files([("twice.machine", twice)], () => {
+    expect run_command("twice.machine") == CommandResult {
+      exit_code: 2,
+      stderr: "micropack: twice.machine:5: data is set twice in one cycle, by one and two\n",
+    }
+  })
+}
+
 test "a mistake about a pinned field ends it with 2, before anything is printed" with scenarios {
   (text, mistake) = each(
     (
@@ -46,6 +58,10 @@ test "a mistake about a pinned field ends it with 2, before anything is printed"
     (
       "signal tick\nsignal tock\nfield tick tock\ntop: tick\ntick tock -> top\n",
       "5: tick and tock can't both be on, since line 3 pins them to one field",
+    ),
+    (
+      "signal tick\nsignal tock\ntop: tick\ntick tock -> top\nfield tick tock\n",
+      "4: tick and tock can't both be on, since line 5 pins them to one field",
     ),
   )
 
@@ -65,6 +81,16 @@ test "a program whose lines end in CR alone isn't taken for one long comment" wi
     expect run_command("counter returns") == CommandResult {
       exit_code: 2,
       stderr: "micropack: returns:1: a line has to end with LF or CR LF\n",
+    }
+  })
+}
+
+test "a CR inside a comment can't hide an expect line" with scenarios {
+  hidden = "tick end\n# It prints 0.\rexpect 1\n"
+  with_files([("jumper.machine", jumping_counter), ("hidden.program", hidden)], () => {
+    expect run_command("jumper.machine hidden.program") == CommandResult {
+      exit_code: 2,
+      stderr: "micropack: hidden.program:2: a line has to end with LF or CR LF\n",
     }
   })
 }
@@ -98,8 +124,14 @@ test "a chip that can't be bought is a bad option" with scenarios {
 }
 
 test "--images needs --chip, and a folder" with scenarios {
-  with_files([("counter", stepping_counter), ("good", prints_one_twice)], () => {
-    expect run_command("counter --images out")
+  files: [(Str, Str)] = [
+    ("counter", stepping_counter),
+    ("jumper.machine", jumping_counter),
+    ("good", prints_one_twice),
+  ]
+
+  with_files(files, () => {
+    expect run_command(each("counter --images out", "--images out jumper.machine"))
       == CommandResult { exit_code: 2, stderr: "micropack: --images needs --chip (see --help)\n" }
     expect run_command("counter --chip 8x4 --images good") == CommandResult {
       exit_code: 2,
