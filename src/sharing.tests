@@ -1,48 +1,8 @@
+import ./costs { cost_for, least_cost, shapes_for }
+
 test "a repeated word is stored once" {
   rows: List<List<Size>> = [[1, 2], [2, 1], [1, 2], [1, 2]]
   expect share(rows) == Shared { words: [[1, 2], [2, 1]], pointers: [0, 1, 0, 0] }
-}
-
-// The words and width of both tables, worked out with no hashing.
-fn plain_shapes(columns: [Column], is_moved: [Bool]) -> [(Int, Int); 2] {
-  row_count = columns[0].values.size
-  var words = List.filled(row_count, List<Size>()), moved_width = 0, kept_width = 0
-  for index, column in columns {
-    if is_moved[index] {
-      moved_width += column.width
-      for row, value in column.values { words[row].push(value) }
-    } else {
-      kept_width += column.width
-    }
-  }
-
-  word_count = Set.of(words).size
-  [(row_count, kept_width + u64(word_count - 1).bit_width()), (word_count, moved_width)]
-}
-
-fn plain_bit_count(columns: [Column], is_moved: [Bool]) -> Int {
-  plain_shapes(columns, is_moved).sum(((words, width)) => words * width)
-}
-
-// The chips and bits that are bought: those of one level, unless the choice saves both.
-fn plain_cost(columns: [Column], is_moved: [Bool], chip: Chip) -> (Int, Int) {
-  [one, two] = [List.filled(columns.size, false), copy is_moved].map(choice => {
-    shapes = plain_shapes(columns, choice)
-    chip_count = shapes.sum(
-      ((words, width)) => words.ceil_div(chip.word_count) * width.ceil_div(chip.word_width)
-    )
-    (chip_count, shapes.sum(((words, width)) => words * width))
-  }) else panic("there are two")
-
-  if two.0 < one.0 and two.1 < one.1 { two } else { one }
-}
-
-fn least_plain_cost(columns: [Column], chip: Chip) -> (Int, Int)? {
-  List
-    .filled_by(1 << columns.size, mask => {
-      plain_cost(columns, List.filled_by(columns.size, index => (mask >> index) & 1 == 1), chip)
-    })
-    .min()
 }
 
 // The first `linked` columns are drawn together, from a few words. The rest are noise.
@@ -62,25 +22,19 @@ fn sample(seed: Int, row_count: Size, word_count: Size, linked: Size, noisy: Siz
 
 test "finds the best of all choices for a few columns" {
   columns = sample(each(0..10), 40, each(3, 8, 20), 4, 3)
-  sizes = List.filled_by(1 << 7, mask => {
-    plain_bit_count(columns, List.filled_by(7, index => (mask >> index) & 1 == 1))
-  })
-
-  expect plain_bit_count(columns, choose_columns(columns, 5, 40)) == sizes.min()
+  expect cost_for(columns, choose_columns(columns, 5, 40)) == least_cost(columns)
 }
 
 test "picks the columns that repeat together out of many that don't" {
   columns = sample(each(0..5), 500, 60, 20, 12)
   planted = List.filled_by(32, index => index < 20)
-  expect plain_bit_count(columns, choose_columns(columns, 30, 500))
-    <= plain_bit_count(columns, planted)
+  expect cost_for(columns, choose_columns(columns, 30, 500)) <= cost_for(columns, planted)
 }
 
 test "finds the fewest chips, and then bits, for a few columns" {
   columns = sample(each(0..4), 40, each(3, 8, 20), 4, 3)
   chip = each(Chip { word_count: 8, word_width: 4 }, Chip { word_count: 64, word_width: 8 })
-  expect plain_cost(columns, choose_columns(columns, 5, 40, chip), chip)
-    == least_plain_cost(columns, chip)
+  expect cost_for(columns, choose_columns(columns, 5, 40, chip), chip) == least_cost(columns, chip)
 }
 
 test "finds the fewest chips where every climb misses them" {
@@ -90,7 +44,7 @@ test "finds the fewest chips where every climb misses them" {
   )
 
   is_moved = choose_columns(columns, columns.size - 2, columns[0].values.size, chip)
-  expect plain_cost(columns, is_moved, chip) == least_plain_cost(columns, chip)
+  expect cost_for(columns, is_moved, chip) == least_cost(columns, chip)
 }
 
 test "with no help from a climb, no choice that's skipped is better" (seed: u32) {
@@ -99,9 +53,10 @@ test "with no help from a climb, no choice that's skipped is better" (seed: u32)
   columns = sample(seed, row_count, rng.between(1, 20), rng.between(1, 5), rng.below(3))
   chip = Chip { word_count: 2 << rng.below(5), word_width: rng.between(1, 10) }
   none_moved = List.filled(columns.size, false)
-  one_level = Choice { is_moved: none_moved, cost: plain_cost(columns, none_moved, chip) }
+  cost = cost_for(columns, none_moved, chip)
+  one_level = Choice { is_moved: none_moved, cost: (cost.chip_count, cost.bit_count) }
   found = try_all(columns, row_count, chip, one_level)
-  expect plain_cost(columns, found.is_moved, chip) == least_plain_cost(columns, chip)
+  expect cost_for(columns, found.is_moved, chip) == least_cost(columns, chip)
 }
 
 test "the words are counted right for any choice, up to the largest store that's tried in full" {
@@ -111,7 +66,7 @@ test "the words are counted right for any choice, up to the largest store that's
   var rng = random.new(0)
   for choice in [0, counts.size - 1].list() + List.filled_by(200, _ => rng.below(counts.size)) {
     is_moved = List.filled_by(columns.size, index => (choice >> index) & 1 == 1)
-    expect counts[choice] == plain_shapes(columns, is_moved)[1].0
+    expect counts[choice] == shapes_for(columns, is_moved)[1].word_count
   }
 }
 

@@ -1,4 +1,5 @@
 import random
+import ./costs { Cost, Shape, cost_of, least_cost }
 import ./machine
 import ./samples { Sketch, lettered, patterned }
 
@@ -121,16 +122,18 @@ test "the widest successors and first rows are kept whole" {
   expect packed.dispatch.word(0) == largest and packed.dispatch.word(2) == largest - 1
 }
 
-// Counts a chip wherever one starts.
-fn plain_chip_count(tables: [(Size, Size)], chip: Chip) -> Int {
-  tables.sum(((word_count, word_width)) => {
-    List.filled_by(word_count, word => Int(word % chip.word_count == 0)).sum()
-      * List.filled_by(word_width, bit => Int(bit % chip.word_width == 0)).sum()
-  })
+fn shape(table: Rom) -> Shape {
+  Shape { word_count: table.word_count, word_width: table.word_width }
 }
 
-fn shapes(packed: Store) -> List<(Size, Size)> {
-  Table.all.map(table => (packed.rom(table).word_count, packed.rom(table).word_width))
+fn plain_chips(packed: Store, chip: Chip) -> Int {
+  cost_of(Table.all.map(table => shape(packed.rom(table))), chip).chip_count
+}
+
+// Counts the store's chips if it had one level, whose rows were this wide.
+fn plain_chips_with(word_width: Int, packed: Store, chip: Chip) -> Int {
+  rows = Shape { word_count: packed.first.word_count, word_width }
+  cost_of([rows, shape(packed.dispatch)], chip).chip_count
 }
 
 test "packing for a chip keeps the fields, and never takes more chips" (sketch: Sketch, seed: u8) {
@@ -139,11 +142,10 @@ test "packing for a chip keeps the fields, and never takes more chips" (sketch: 
   (usual, packed) = (pack(wide), pack_for(wide, chip))
   expect packed.fields == usual.fields and packed.expands_to(wide)
 
-  count = plain_chip_count(shapes(packed), chip)
-  dispatch = shapes(usual)[2]
-  one_level = plain_chip_count([(wide.rows.size, usual.one_level_width()), dispatch], chip)
-  expect count == packed.chip_count(chip) and count <= plain_chip_count(shapes(usual), chip)
-  expect count <= plain_chip_count([(wide.rows.size, wide.row_width()), dispatch], chip)
+  count = plain_chips(packed, chip)
+  one_level = plain_chips_with(usual.one_level_width(), usual, chip)
+  expect count == packed.chip_count(chip) and count <= plain_chips(usual, chip)
+  expect count <= plain_chips_with(wide.row_width(), usual, chip)
   if packed.has_second_level() {
     expect count < one_level and packed.bit_count() < usual.one_level_bit_count()
   } else {
@@ -176,57 +178,32 @@ fn with_fields(field_count: Size, row_count: Size, edit rng: random.Rng) -> Micr
   wide
 }
 
-// Returns the shapes of both tables for every choice of columns to move, with none moved first.
-// `words` has a number for each row, which is the same for rows whose moved columns agree so far.
-fn all_shapes(
-  columns: [Column],
-  words: [Int],
-  kept_width: Size = 0,
-  moved_width: Size = 0,
-) -> List<[(Size, Size); 2]> {
-  column = columns.first() else {
-    word_count = Set.of(words).size
-    pointer_width = u64(word_count - 1).bit_width()
-    return [[(words.size, kept_width + pointer_width), (word_count, moved_width)]]
-  }
-
-  longer = List.filled_by(words.size, row => (words[row] << column.width) + column.values[row])
-  all_shapes(columns[1..], words, kept_width + column.width, moved_width)
-    + all_shapes(columns[1..], longer, kept_width, moved_width + column.width)
-}
-
-fn check_is_best_for_its_fields(wide: Microcode, chip: Chip) {
-  packed = pack(wide)
-  costs = all_shapes(columns_of(wide, packed.fields), List.filled(wide.rows.size, 0))
-    .map(tables => {
-      (plain_chip_count(tables, chip), tables.sum(((count, width)) => count * width))
-    })
-
-  expect packed.bit_count() == costs.map(cost => cost.1).min()
-
-  one_level = costs[0]
-  allowed = costs.filter(cost => cost.0 < one_level.0 and cost.1 < one_level.1)
-  for_chip = pack_for(wide, chip)
-  expect (for_chip.chip_count(chip), for_chip.bit_count()) == (allowed.min() else one_level)
+fn small_store_and_chip(seed: Int) -> (Microcode, Chip) {
+  var rng = random.new(seed)
+  wide = with_fields(rng.between(7, 11), rng.between(16, 64), edit rng)
+  (wide, Chip { word_count: 2 << rng.below(6), word_width: rng.between(1, 8) })
 }
 
 test "a small store has the fewest bits for its fields, or the fewest chips and then bits" {
-  var rng = random.new(each(0..100))
-  wide = with_fields(rng.between(7, 11), rng.between(16, 64), edit rng)
-  chip = Chip { word_count: 2 << rng.below(6), word_width: rng.between(1, 8) }
-  check_is_best_for_its_fields(wide, chip)
+  (wide, chip) = small_store_and_chip(each(0..100))
+  (usual, packed) = (pack(wide), pack_for(wide, chip))
+  columns = columns_of(wide, usual.fields)
+  expect usual.bit_count() == least_cost(columns).bit_count
+  expect Cost { chip_count: packed.chip_count(chip), bit_count: packed.bit_count() }
+    == least_cost(columns, chip)
 }
 
-// The climbs stop at 24,512 bits. `all_shapes` gives 24,035 too, but is too slow to run here.
-test "so does a store of 16 fields and 1,000 rows" {
+// The climbs stop at 24,512 bits. `least_cost` gives 24,035 too, but is too slow to run here.
+test "a store of 16 fields and 1,000 rows has the fewest bits for its fields" {
   var rng = random.new(17)
   expect pack(with_fields(16, 1000, edit rng)).bit_count() == 24_035
 }
 
-test "the first layout that's found for a chip stays, if a second look only ties with it" {
-  var rng = random.new(642)
-  wide = with_fields(rng.between(7, 11), rng.between(16, 64), edit rng)
-  chip = Chip { word_count: 2 << rng.below(6), word_width: rng.between(1, 8) }
+// This is the only such tie in the first 1,500 seeds. The climbs for bits stop at 715, and the
+// search for the chip and the one that tries every choice then find different second tables
+// with 692.
+test "the layout that's found for a chip wins a tie with the one for bits that's found later" {
+  (wide, chip) = small_store_and_chip(642)
   (usual, packed) = (pack(wide), pack_for(wide, chip))
   expect usual.chip_count(chip) == packed.chip_count(chip)
   expect usual.bit_count() == packed.bit_count() and usual.places != packed.places
