@@ -119,7 +119,7 @@ test "the example machine is valid" {
 }
 
 // Returns the rows as they were read, with a name in place of each signal's or condition's number.
-fn rows_by_name(machine: Machine) -> List<blueprints.Row> {
+pub fn rows_by_name(machine: Machine) -> List<blueprints.Row> {
   machine.microcode.rows.map(row => blueprints.Row {
     signals: row.signals.list().map(signal => machine.datapath.signals[signal].name).sorted(),
     arrow: match row.successor {

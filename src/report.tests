@@ -3,6 +3,7 @@ import io
 import random
 import system { FakeDisk }
 import ./blueprints { Blueprint }
+import ./costs { Cost, Shape, cost_of }
 import ./images
 
 const campus8: [u8] = embed "../examples/campus8.machine"
@@ -67,32 +68,34 @@ fn read_row(printout: Str, address: Int) -> List<Text> {
   found.filter(name => name != "(none)").sorted()
 }
 
-fn original_row(machine: Machine, address: Int) -> List<Text> {
-  row = machine.microcode.rows[address]
-  successor: List<Text> = match row.successor {
+// Returns a row in the words that `read_row` uses.
+fn row_words(row: blueprints.Row) -> List<Text> {
+  successor: List<Text> = match row.arrow {
     :next => ["next", "target 0"]
     :dispatch => ["dispatch", "target 0"]
     :goto(target) => ["goto", "target {target}"]
-    :branch(condition, target) => [
-      "if({machine.datapath.parts[machine.conditions[condition]].name})",
-      "target {target}",
-    ]
+    :branch(target, condition) => ["if({condition})", "target {target}"]
   }
 
-  (row.signals.list().map(signal => machine.datapath.signals[signal].name) + successor).sorted()
+  (row.signals + successor).sorted()
+}
+
+// The tables have the shapes of their headings, and give back each row and each opcode's first row.
+fn check_tables(printout: Str, rows: [blueprints.Row], first_rows: [Int]) {
+  check_headings(printout)
+  for address, row in rows { expect read_row(printout, address) == row_words(row) }
+
+  // If every opcode leads to row 0, the dispatch table takes no bits.
+  expect listed(printout, "dispatch").map(word => word.parse_digits(2) else -1)
+    == if first_rows.all(row => row == 0) { [] } else { copy first_rows }
 }
 
 fn check_printout(text: Str) {
   loaded = machine.parse(text)
   packed = store.pack(loaded.microcode)
   printout = layout(loaded, packed) + contents(packed)
-  check_headings(printout)
-  for address in 0..loaded.microcode.rows.size {
-    expect read_row(printout, address) == original_row(loaded, address)
-  }
-
-  expect listed(printout, "dispatch").map(word => word.parse_digits(2) else -1)
-    == loaded.microcode.dispatch_table.map(address => Int(address))
+  first_rows = loaded.microcode.dispatch_table.map(address => Int(address))
+  check_tables(printout, machine.rows_by_name(loaded), first_rows)
 
   // The last line is the saving, and the one above it ends with the size.
   lines = sizes(loaded, packed).lines().map(line => line.replace(",", ""))
@@ -107,7 +110,9 @@ test "the example's printout gives back every row, from as many bits as it repor
   check_printout(campus8.utf8_lossy())
 }
 
-test "so does the printout of random microcode" (seed: u32) {
+test "random microcode's printout gives back every row, from as many bits as it reports" (
+  seed: u32,
+) {
   var rng = random.new(seed), text = "register p 2\nregister q 1\ndispatch p else r1\n"
   for signal in 0..8 { text.add("signal s{signal}\n") }
 
@@ -142,18 +147,6 @@ test "the example's conditions keep their codes when an earlier row tests the ot
 
 fn digits(number: Int) -> Int {
   if number == 0 { 0 } else { number.to_radix(2, 1).size }
-}
-
-// Returns a row in the words that `read_row` uses.
-fn written_row(row: blueprints.Row) -> List<Text> {
-  successor: List<Text> = match row.arrow {
-    :next => ["next", "target 0"]
-    :dispatch => ["dispatch", "target 0"]
-    :goto(target) => ["goto", "target {target}"]
-    :branch(target, condition) => ["if({condition})", "target {target}"]
-  }
-
-  (row.signals + successor).sorted()
 }
 
 // The steps are next, goto, dispatch, and then one for each condition.
@@ -217,13 +210,26 @@ fn check_conditions(printout: Str, blueprint: Blueprint) {
     == List.filled_by(tested.size, at => "{3 + at}=if({tested[at].name})")
 }
 
-// Returns the size on a version's line, if it has one. That has to be the sum of its tables.
-fn printed_size(printout: Str, version: Str) -> Int? {
+// The printout has the blueprint's rows and opcodes, with the codes that it calls for.
+fn check_against_blueprint(printout: Str, blueprint: Blueprint) {
+  check_tables(printout, blueprint.rows, blueprint.dispatch_table())
+  check_pinned_fields(printout, blueprint)
+  check_conditions(printout, blueprint)
+}
+
+// Returns the bits and any chips on a version's line, if it has one. They have to be just what the
+// tables on that line take.
+fn printed_cost(printout: Str, version: Str, chip: Chip? = none) -> Cost? {
   line = try printout.lines().first_where(each => each.starts_with(version))
   numbers = line.replace(",", "").words().filter_map(word => word.to_int())
-  size = numbers.last() else panic("a version has a size")
-  expect numbers[..numbers.size - 1].chunks(2).list().sum(table => table[0] * table[1]) == size
-  size
+  totals = numbers.last_items(if chip is none { 1 } else { 2 })
+  tables = numbers[..numbers.size - totals.size].chunks(2)
+    .list()
+    .map(table => Shape { word_count: table[0], word_width: table[1] })
+
+  cost = Cost { bit_count: totals[0], chip_count: totals.get(1) else 0 }
+  expect cost == cost_of(tables, chip)
+  cost
 }
 
 // Nothing that's expected here comes from the reader or from the store.
@@ -234,19 +240,11 @@ test "the printout keeps every rule for the machine that was written" (seed: u32
   packed = store.pack(loaded.microcode)
   printout = layout(loaded, packed) + sizes(loaded, packed) + contents(packed)
 
-  check_headings(printout)
-  check_pinned_fields(printout, blueprint)
-  check_conditions(printout, blueprint)
+  check_against_blueprint(printout, blueprint)
   expect printout.lines()
       .filter_map(line => line.strip_prefix("  the first row for each value of "))
       .join("")
     == (blueprint.dispatch?.part else "")
-
-  for address, row in blueprint.rows { expect read_row(printout, address) == written_row(row) }
-  first_rows = blueprint.dispatch_table()
-  for opcode, address in first_rows {
-    expect "0{word_in(printout, "dispatch", opcode)}".parse_digits(2) == address
-  }
 
   fields = printed_fields(printout)
   for row in blueprint.rows {
@@ -260,17 +258,19 @@ test "the printout keeps every rule for the machine that was written" (seed: u32
     == unused.join(" ")
 
   row_count = blueprint.rows.size
+  first_rows = blueprint.dispatch_table()
   others =
     row_count * successor_width(blueprint) + first_rows.size * digits(first_rows.max() else 0)
   wide = row_count * blueprint.signals.size + others
   one_level = row_count * fields.sum(field => digits(field.size - 1)) + others
-  expect printed_size(printout, "wide") == wide and printed_size(printout, "one level") == one_level
+  expect printed_cost(printout, "wide")?.bit_count == wide
+  expect printed_cost(printout, "one level")?.bit_count == one_level
 
   bought = ["first", "second", "dispatch"].sum(table => listed(printout, table).join("").size)
   if printout.contains("Second table") {
-    expect printed_size(printout, "two levels") == bought and bought < one_level
+    expect printed_cost(printout, "two levels")?.bit_count == bought and bought < one_level
   } else {
-    expect printed_size(printout, "two levels") is none and bought == one_level
+    expect printed_cost(printout, "two levels") is none and bought == one_level
   }
 
   expect bought <= wide
@@ -320,18 +320,6 @@ fn burned_contents(printout: Str, chip: Chip) -> Text {
   text
 }
 
-// Returns the count on a version's line, if it has one. That has to be enough for its tables.
-fn printed_chips(printout: Str, version: Str, chip: Chip) -> Int? {
-  line = try printout.lines().first_where(each => each.starts_with(version))
-  numbers = line.replace(",", "").words().filter_map(word => word.to_int())
-  count = numbers[..numbers.size - 2].chunks(2).list().sum(table => {
-    table[0].ceil_div(chip.word_count) * table[1].ceil_div(chip.word_width)
-  })
-
-  expect numbers.last() == count
-  count
-}
-
 test "chips that are burned from the images, and wired as printed, hold the machine" (seed: u32)
     with Fs, Disk, FileInfo, FileControl = FakeDisk.new() {
   var rng = random.new(seed)
@@ -342,18 +330,11 @@ test "chips that are burned from the images, and wired as printed, hold the mach
   image_count = images.write("out", packed, chip)
   printed = layout(loaded, packed, chip) + sizes(loaded, packed, chip) + chip_list(packed, chip)
 
-  printout = printed + burned_contents(printed, chip)
-  check_headings(printout)
-  check_pinned_fields(printout, blueprint)
-  check_conditions(printout, blueprint)
-  for address, row in blueprint.rows { expect read_row(printout, address) == written_row(row) }
-  for opcode, address in blueprint.dispatch_table() {
-    expect "0{word_in(printout, "dispatch", opcode)}".parse_digits(2) == address
-  }
+  check_against_blueprint(printed + burned_contents(printed, chip), blueprint)
 
-  one_level = printed_chips(printed, "one level", chip) else panic("it's always listed")
-  expect printed_chips(printed, "wide", chip) is some(wide) and one_level <= wide
-  expect image_count == (printed_chips(printed, "two levels", chip) else one_level)
+  one_level = printed_cost(printed, "one level", chip)?.chip_count else panic("it's always listed")
+  expect printed_cost(printed, "wide", chip) is some(wide) and one_level <= wide.chip_count
+  expect image_count == (printed_cost(printed, "two levels", chip)?.chip_count else one_level)
   expect image_count == io.list_names("out").size
   expect if printed.contains("Second table") {
     image_count < one_level
