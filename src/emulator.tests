@@ -1,8 +1,7 @@
 import random
 import ./blueprints { Blueprint }
 import ./model { Model, cut }
-
-const campus8: [u8] = embed "../examples/campus8.machine"
+import ./samples { campus8 }
 
 // Runs both versions, which have to end in the same state.
 fn run_both(text: Str, program: [u64] = []) -> State {
@@ -80,7 +79,7 @@ test "a machine that never halts is stopped" {
 }
 
 test "random programs do the same on both versions of the example" {
-  loaded = machine.parse(campus8.utf8_lossy())
+  loaded = machine.parse(campus8)
   packed = store.pack(loaded.microcode)
   var rng = random.new(1), rows_reached = Set<Size>()
   for _ in 0..1000 {
@@ -130,8 +129,8 @@ test "both versions of a random machine do what a plain model of it does" (seed:
   }
 }
 
-// Packing takes most of that test's time, and some slips only show on one machine in hundreds.
-test "so do the wide versions of thousands more" {
+// Some slips only show on one machine in hundreds, so this saves the time that packing would take.
+test "the wide versions of thousands of random machines do what the plain model does" {
   var rng = random.new(each(0..30))
   for _ in 0..100 {
     blueprint = Blueprint.random(edit rng)

@@ -1,5 +1,6 @@
 import random
 import ./blueprints { Blueprint, sets_twice }
+import ./samples { campus8 }
 
 const declarations = """
   register ir 2
@@ -111,10 +112,8 @@ test "a row can't use two signals of a pinned field, above its line or below" {
     == "7: a and c can't both be on, since line 9 pins them to one field"
 }
 
-const campus8: [u8] = embed "../examples/campus8.machine"
-
 test "the example machine is valid" {
-  machine = parse(campus8.utf8_lossy())
+  machine = parse(campus8)
   expect machine.microcode.signal_count == 38 and machine.opcodes.size == 60
 }
 

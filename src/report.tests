@@ -5,8 +5,7 @@ import system { FakeDisk }
 import ./blueprints { Blueprint }
 import ./costs { Cost, Shape, cost_of }
 import ./images
-
-const campus8: [u8] = embed "../examples/campus8.machine"
+import ./samples { campus8 }
 
 // The words of one table as they're listed, each with its highest bit first.
 fn listed(printout: Str, table: Str) -> List<Text> {
@@ -107,7 +106,7 @@ fn check_printout(text: Str) {
 }
 
 test "the example's printout gives back every row, from as many bits as it reports" {
-  check_printout(campus8.utf8_lossy())
+  check_printout(campus8)
 }
 
 test "random microcode's printout gives back every row, from as many bits as it reports" (
@@ -129,7 +128,7 @@ test "random microcode's printout gives back every row, from as many bits as it 
 }
 
 test "the example's pinned fields keep their codes when a row is added" {
-  text = campus8.utf8_lossy()
+  text = campus8
     + "field a_out b_out x_out\nfield sp_dec sp_inc\n"
     + each("", "pc_out x_in sp_inc -> fetch\n")
   loaded = machine.parse(text)
@@ -141,7 +140,7 @@ test "the example's pinned fields keep their codes when a row is added" {
 
 test "the example's conditions keep their codes when an earlier row tests the other one" {
   nop = each("-> fetch", "-> fetch if carry\n-> fetch")
-  loaded = machine.parse(campus8.utf8_lossy().replace("nop 0x01: -> fetch", "nop 0x01: {nop}"))
+  loaded = machine.parse(campus8.replace("nop 0x01: -> fetch", "nop 0x01: {nop}"))
   expect layout(loaded, store.pack(loaded.microcode)).contains(" 3=if(zero) 4=if(carry)\n")
 }
 

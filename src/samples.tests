@@ -1,7 +1,9 @@
-// Microcode for the tests of several modules.
+// Machines and microcode for the tests of several modules.
 import bitset { BitSet }
 import random
 import ./microcode { Microcode, Row, Successor }
+
+pub const campus8: Str = embed "../examples/campus8.machine"
 
 // Each word is a row, whose letters are the signals that it turns on: a is signal 0, b is signal 1
 // and so on. A dash turns on none.

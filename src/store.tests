@@ -1,7 +1,7 @@
 import random
 import ./costs { Cost, Shape, cost_of, least_cost }
 import ./machine
-import ./samples { Sketch, lettered, patterned }
+import ./samples { Sketch, campus8, lettered, patterned }
 
 fn words(table: Rom) -> List<Text> { List.filled_by(table.word_count, at => table.binary(at)) }
 
@@ -217,10 +217,8 @@ test "24 signals that repeat together are found among 88" {
   expect pack_for(wide, chip).chip_count(chip) <= 21
 }
 
-const campus8: [u8] = embed "../examples/campus8.machine"
-
 test "the example takes few chips" {
   (word_count, most) = each((256, 5), (64, 8), (32, 14))
   chip = Chip { word_count, word_width: 8 }
-  expect pack_for(machine.parse(campus8.utf8_lossy()).microcode, chip).chip_count(chip) <= most
+  expect pack_for(machine.parse(campus8).microcode, chip).chip_count(chip) <= most
 }

@@ -2,11 +2,12 @@
 # Packs and runs machines that are far larger than any homemade one. The search has to stay quick.
 set -eu
 
+random=$(cat "$(dirname "$0")/random.awk")
+
 # Writes a machine whose rows are drawn from a number of words. Each word has one signal from about
 # a third of the fields. The memory and the opcode are as large as the format allows.
 machine() {
-  awk -v rows="$1" -v fields="$2" -v per_field="$3" -v words="$4" '
-    function below(n) { seed = (seed * 16807) % 2147483647; return seed % n }
+  awk -v rows="$1" -v fields="$2" -v per_field="$3" -v words="$4" "$random"'
     BEGIN {
       seed = 1
       print "memory 16777216 64\nregister op 16\ndispatch op else last\nsignal stop: halt"
@@ -68,7 +69,7 @@ grep -q '^  bits 0-15  *pinned  *0=(none) 1=s59999 .* 60000=s0$' out
 
 # The largest store whose second tables are all tried: 16 fields and 1,000 rows. Its one noisy field
 # stays, and the 15 others, which follow eight words, move.
-awk 'function below(n) { seed = (seed * 16807) % 2147483647; return seed % n }
+awk "$random"'
 BEGIN {
   seed = 1
   for (s = 0; s < 16; s++) print "signal s" s "\nfield s" s

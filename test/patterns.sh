@@ -2,12 +2,13 @@
 # Signals that repeat together have to be found among many that don't, in any order of their lines.
 set -eu
 
+random=$(cat "$(dirname "$0")/random.awk")
+
 # Writes 512 rows of 88 signals. The same 24 hold one of 128 random patterns, and each of the others
 # is on with even odds. The seed also decides whether the lines are shuffled, whether every pattern
 # is used, which leaves the pointer no code to spare, and whether every row jumps or just the last.
 machine() {
-  awk -v number="$1" '
-    function below(n) { seed = (seed * 16807) % 2147483647; return int(seed / 2147483647 * n) }
+  awk -v number="$1" "$random"'
     BEGIN {
       seed = 1 + number * 1000003
       for (s = 0; s < 88; s++) {
