@@ -1,15 +1,9 @@
-// Which signals clash, and what it costs to add one to a group.
+// Which signals clash, and how wide a field for some of them is.
 part of grouping
 
 // Two signals clash if a row uses both. `signals` leaves out the unused and the pinned ones.
-type Graph {
-  signals: List<Size>,
-  clashes: List<BitSet>,
-  use_counts: List<Size>,
-  row_count: Size,
-  slopes: List<F64>,  // The part of a group's energy that depends only on its size.
-}
-  claim @use_counts.size == @clashes.size and @slopes.size == @clashes.size + 2
+type Graph { signals: List<Size>, clashes: List<BitSet>, use_counts: List<Size>, row_count: Size }
+  claim @use_counts.size == @clashes.size
   claim @signals.all_distinct(signal => signal)
     and every signal in @signals { signal < @clashes.size }
   claim every count in @use_counts { count <= @row_count }
@@ -38,8 +32,7 @@ spec fn are_witnessed(clashes: [BitSet], rows: [Row]) -> Bool {
   }
 }
 
-// A field's width only changes at 2, 4, 8… signals, so most moves leave it alone. The slope rewards
-// a move from a small group to a large one, which is a step toward narrowing the small one.
+// Finds the signals that need a field, which of them clash, and how many rows use each.
 fn Graph.of(wide: Microcode) -> Graph {
   proved require wide.is_valid(), wide.is_countable()
   claim never panics
@@ -65,8 +58,7 @@ fn Graph.of(wide: Microcode) -> Graph {
   signals = all_signals.filter(signal => use_counts[signal] > 0 and not pinned.has(signal))
   prove signals == all_signals.filter(signal => wide.uses(signal) and not wide.is_pinned(signal))
   prove all_signals == range_list(0, wide.signal_count)
-  slopes = List.filled_by(wide.signal_count + 2, size => F64(size + 1).log2())
-  Graph { signals, clashes, use_counts, row_count: wide.rows.size, slopes }
+  Graph { signals, clashes, use_counts, row_count: wide.rows.size }
 }
 
 // Each of these signals is listed as clashing with all of them.
@@ -99,21 +91,6 @@ fn record_clashes(signals: BitSet, edit clashes: [BitSet]) {
 
 inline fn Graph.field_width(self, size: Size, use_count: Size) -> Int {
   width_of(size, use_count < @row_count)
-}
-
-// Returns how much the width and the energy rise if a signal joins a group that it isn't in.
-inline fn Graph.rise(self, signal: Size, group: Group) -> (Int, F64) {
-  proved require signal < @clashes.size, group.is_tallied(@use_counts)
-  claim never panics
-  claim result.0
-    == @digits_of(group.size + 1, group.use_count + @use_counts[signal])
-      - @digits_of(group.size, group.use_count)
-
-  proof tallies_are_bounded(group, self)
-  width = @field_width(group.size + 1, group.use_count + @use_counts[signal])
-    - @field_width(group.size, group.use_count)
-
-  (width, F64(width) + @slopes[group.size + 1] - @slopes[group.size])
 }
 
 spec fn Graph.digits_of(self, size: Int, use_count: Int) -> Int {

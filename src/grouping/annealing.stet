@@ -1,5 +1,123 @@
-// The groups that a search has made so far, and the moves that change them.
+// Searches for narrow fields by annealing.
+//
+// A search moves a signal to another group, finds new groups for any that it clashes with there,
+// and now and then keeps a move that made things worse. It only proposes. `Field.of` decides what
+// may share.
 part of grouping
+
+// The number of searches is fixed, and so are their seeds, so each run finds the same fields.
+const search_count = 4
+const moves_per_signal = 2000
+const max_group_visits = 100_000_000  // A move may look at every group.
+const max_evictions = 3
+const first_temperature = 0.1
+
+// Returns the narrowest fields that any of the searches found.
+fn annealed_fields(graph: Graph, wide: Microcode) -> List<Field> {
+  proved require graph.describes(wide.rows)
+  claim never panics
+  claim are_fields_for(result, graph.signals, wide.rows)
+
+  seeds = List.filled_by(search_count, seed => seed)
+  plans = parallel.map(seeds, seed => anneal(graph, seed))
+  best = plans.min_by(plan => plan.width) else panic("there's at least one search")
+  fields_of(graph, best.group_of, wide)
+}
+
+// The group of each signal that has one, and the total width of the groups' fields.
+type Plan { group_of: List<Size?>, width: Int }
+
+// No two signals that clash are in the same group.
+spec fn keeps_apart(group_of: [Size?], graph: Graph) -> Bool {
+  group_of.size == graph.clashes.size and every a, group in group_of {
+    every b in 0..a {
+      group is none or group != group_of[b] or not graph.has_clash(a, b)
+    }
+  }
+}
+
+spec fn is_solution(group_of: [Size?], graph: Graph) -> Bool {
+  keeps_apart(group_of, graph) and every signal in graph.signals { group_of[signal] is not none }
+}
+
+fn anneal(graph: Graph, seed: Int) -> Plan {
+  claim never panics
+  claim is_solution(result.group_of, graph)
+
+  var rng = random.new(seed), search = Search.new(graph)
+
+  // It starts by placing the signals that clash most, since they have the fewest choices. A clash
+  // with a pinned signal rules none out.
+  to_place = BitSet.of(graph.signals)
+  order = graph.signals.sorted_by(signal => -graph.clashes[signal].count_shared(to_place))
+  prove order.all_distinct(signal => signal)
+  for at, signal in order {
+    invariant every other, group in search.plan.group_of {
+      (group is not none) == order[..at].has(other)
+    }
+
+    search.join(signal, search.cheapest_group(signal))
+  }
+
+  var best = search.plan
+  affordable_moves = max_group_visits / max(search.groups.size, 1)
+  move_count = min(moves_per_signal * graph.signals.size, affordable_moves)
+  for move in 0..move_count {
+    invariant is_solution(search.plan.group_of, graph) and is_solution(best.group_of, graph)
+
+    signal = graph.signals[rng.below(graph.signals.size)]
+    temperature = first_temperature * F64(move_count - move) / F64(move_count)
+    allowed_rise = -temperature * (1.0 - rng.float()).ln()
+    search.try_move(signal, rng.below(search.groups.size), allowed_rise)
+    if search.plan.width < best.width { best = search.plan }
+  }
+
+  best
+}
+
+// Returns a field for each group.
+fn fields_of(graph: Graph, group_of: [Size?], wide: Microcode) -> List<Field> {
+  proved require is_solution(group_of, graph),
+    every row in wide.rows { are_recorded(row.signals, graph.clashes) }
+  claim never panics
+  claim are_fields_for(result, graph.signals, wide.rows)
+
+  signals = graph.signals
+  var groups = Map<Size?, List<Size>>()
+  for at, signal in signals {
+    invariant every key, group in groups {
+      key is not none
+        and group.all_distinct(each => each)
+        and every member in group { signals[..at].has(member) and group_of[member] == key }
+    }
+
+    invariant groups.entry_list().sum(each => Int(each.value.size)) == at
+    invariant every done in signals[..at] {
+      groups.get(group_of[done]) is some(group) and group.has(done)
+    }
+
+    groups.get_or_insert(group_of[signal], []).push(signal)
+  }
+
+  entries = groups.entry_list()
+  var found = List<Field>()
+  for at, entry in entries {
+    invariant found.size == at and every i, field in found {
+      field.signals == entries[i].value and field.suits(wide.rows) and not field.is_pinned
+    }
+
+    invariant found.sum(field => Int(field.signals.size))
+      == entries[..at].sum(each => Int(each.value.size))
+
+    prove every row in wide.rows { entry.value.count(signal => row.signals.has(signal)) <= 1 } by {
+      at_most_one(entry.value, row.signals)
+    }
+
+    found.push(Field.of(entry.value, wide.rows) else panic("a group's signals never clash"))
+  }
+
+  found
+}
 
 // As the members are exclusive, `use_count` is the number of rows that use any of them.
 type Group { members: BitSet = BitSet.new(), size: Size = 0, use_count: Size = 0 }
@@ -59,14 +177,34 @@ inline fn Group.remove(edit self, signal: Size, graph: Graph) {
   @use_count -= graph.use_counts[signal]
 }
 
+// Returns how much the width and the energy rise if a signal that isn't in the group joins it.
+inline fn Group.rise(self, signal: Size, graph: Graph, slopes: [F64]) -> (Int, F64) {
+  proved require signal < graph.clashes.size, @is_tallied(graph.use_counts)
+  proved require slopes.size == graph.clashes.size + 2
+  claim never panics
+  claim result.0
+    == graph.digits_of(@size + 1, @use_count + graph.use_counts[signal])
+      - graph.digits_of(@size, @use_count)
+
+  proof tallies_are_bounded(self, graph)
+  width = graph.field_width(@size + 1, @use_count + graph.use_counts[signal])
+    - graph.field_width(@size, @use_count)
+
+  (width, F64(width) + slopes[@size + 1] - slopes[@size])
+}
+
+// A search lowers its energy, which is the width of each group's field plus a slope for its size. A
+// width only changes at 2, 4, 8… signals, so most moves leave it alone. The slope rewards a move
+// from a small group to a large one, which is a step toward narrowing the small one.
 type Search {
   graph: read Graph,
   groups: List<Group>,
   plan: Plan,
-  energy: F64,               // What the search tries to lower.
+  energy: F64,
+  slopes: List<F64>,         // One for each size of group.
   evicted: List<Size> = [],  // What `try_move` has to find new groups for.
 }
-  claim keeps_apart(@plan.group_of, @graph)
+  claim keeps_apart(@plan.group_of, @graph) and @slopes.size == @graph.clashes.size + 2
 
   // The groups and the plan agree, and their running totals never drift.
   claim every group in @plan.group_of { group is not some(index) or index < @groups.size }
@@ -88,6 +226,7 @@ fn Search.new(graph: Graph) -> Search {
     groups: [],
     plan: Plan { group_of: List.filled(graph.clashes.size, none), width: 0 },
     energy: 0.0,
+    slopes: List.filled_by(graph.clashes.size + 2, size => F64(size + 1).log2()),
   }
 }
 
@@ -108,7 +247,7 @@ fn Search.join(edit self, signal: Size, index: Size) {
   }
 
   if index == @groups.size { @groups.push(Group.empty(@graph)) }
-  (width, energy) = @graph.rise(signal, @groups[index])
+  (width, energy) = @groups[index].rise(signal, @graph, @slopes)
   @plan.width += width
   @energy += energy
   @plan.group_of[signal] = index
@@ -123,7 +262,7 @@ fn Search.leave(edit self, signal: Size) {
 
   index = @plan.group_of[signal].take() else panic("only a signal that's in a group leaves one")
   @groups[index].remove(signal, @graph)
-  (width, energy) = @graph.rise(signal, @groups[index])
+  (width, energy) = @groups[index].rise(signal, @graph, @slopes)
   @plan.width -= width
   @energy -= energy
 }
@@ -138,7 +277,7 @@ fn Search.cheapest_group(self, signal: Size) -> Size {
   var cheapest = @groups.size, least = F64.infinity()
   for index, group in @groups {
     if group.members.has_any(@graph.clashes[signal]) { continue }
-    (_, energy) = @graph.rise(signal, group)
+    (_, energy) = group.rise(signal, @graph, @slopes)
     if energy < least { (cheapest, least) = (index, energy) }
   }
 
