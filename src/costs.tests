@@ -1,7 +1,7 @@
 // A slow, plain model of what a second table costs, which finds the best by trying every choice. It
 // shares nothing with the searches or the store, and only reads the columns.
 import ./chips { Chip }
-import ./sharing { Column }
+import ./columns { Column }
 
 pub data Shape { word_count: Int, word_width: Int }
 

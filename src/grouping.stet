@@ -14,7 +14,8 @@ import ./fields {
 }
 import ./microcode { Microcode, Row, are_below, is_among }
 import ./rom {
-  Width, digit_count, digits_at_most, digits_between, more_takes_no_fewer_digits, width_for,
+  Width, digit_count, digits_at_most, digits_between, max_width, more_takes_no_fewer_digits,
+  width_for,
 }
 
 // Returns the pinned fields, and then fields for all the other signals that some row uses, in the

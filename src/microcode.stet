@@ -41,6 +41,7 @@ pub spec fn is_among(signal: Int, signals: [Size]) -> Bool {
 }
 
 // Every size that packing works out fits in a Size. Only a wide store of petabytes breaks this.
+// The 256 is room for a row's step, target and pointer.
 pub spec fn Microcode.is_countable(self) -> Bool {
   (@rows.size + 1) * (@signal_count + 256) <= 1 << 55
 }

@@ -4,8 +4,9 @@ import ./chips { Chip }
 import ./chipset
 import ./machine { Machine }
 import ./microcode
+import ./placing { Level }
 import ./rom { Rom, Slot }
-import ./store { Level, Store }
+import ./store { Store }
 
 // Says what each bit of each table means.
 pub fn layout(machine: Machine, packed: Store, chip: Chip? = none) -> Text {

@@ -2,7 +2,9 @@
 import cursor/low_bits { bit_at, number_at }
 
 // A number of up to 57 bits fits in one 64-bit load, wherever in a byte it starts.
-pub type Width = Int where 0 <= it <= 57
+pub const max_width = 57
+
+pub type Width = Int where 0 <= it <= max_width
 
 // A run of bits in a word, which holds one number.
 pub data Slot { offset: Size, width: Width }
@@ -29,7 +31,7 @@ pub spec fn Rom.number(self, address: Int, slot: Slot) -> Int {
 
 // Each word is one of these numbers, in order.
 pub spec fn Rom.lists(self, numbers: [Size]) -> Bool {
-  @word_count == numbers.size and @word_width <= 57 and every address, number in numbers {
+  @word_count == numbers.size and @word_width <= max_width and every address, number in numbers {
     @number(address, Slot { offset: 0, width: @word_width }) == number
   }
 }
@@ -72,7 +74,7 @@ pub fn widest(numbers: [Size]) -> Width {
 }
 
 pub proof fn digits_at_most(number: Int, width: Int) {
-  require 0 <= width <= 57, number < 1 << width
+  require 0 <= width <= max_width, number < 1 << width
   decreases width
   claim digit_count(number) <= width
 
@@ -88,7 +90,9 @@ pub proof fn more_takes_no_fewer_digits(less: Int, more: Int) {
 }
 
 pub proof fn digits_between(number: Int, width: Int) {
-  require 0 <= width <= 57, 0 <= number < 1 << width, width == 0 or number >= 1 << (width - 1)
+  require 0 <= width <= max_width,
+    0 <= number < 1 << width,
+    width == 0 or number >= 1 << (width - 1)
   decreases width
   claim digit_count(number) == width
 
@@ -137,7 +141,7 @@ pub inline fn Rom.get(self, address: Size, slot: Slot) -> Int {
 
 // Returns a whole word, which has to be narrow enough to be one number.
 pub fn Rom.word(self, address: Size) -> Int {
-  require address < @word_count, @word_width <= 57
+  require address < @word_count, @word_width <= max_width
   claim never panics
   claim result == @number(address, Slot { offset: 0, width: @word_width })
 

@@ -7,53 +7,11 @@ part sharing/exact, sharing/neighbors
 import parallel
 import random
 import ./chips { Chip }
-import ./rom { Width, widest, width_for }
+import ./columns { Column, are_countable, total_width }
+import ./rom { max_width, width_for }
 
 const climb_count = 48
 const try_all_effort = 1 << 27  // The rows and columns that it may look at, in about a second.
-
-// One number from every row.
-pub type Column { pub readonly values: List<Size>, pub readonly width: Width }
-  claim every value in @values { value < 1 << @width }
-
-pub fn Column.new(take values: List<Size>, width: Width) -> Column {
-  proved require every value in values { value < 1 << width }
-
-  Column { values, width }
-}
-
-// Returns a column that's as wide as its largest value needs.
-pub fn Column.of(take values: List<Size>) -> Column {
-  width = widest(values)
-  Column { values, width }
-}
-
-// Each distinct word, in the order that they first appear, and which of them each row uses.
-pub data Shared { words: List<List<Size>>, pointers: List<Size> }
-
-pub fn share(rows: [List<Size>]) -> Shared {
-  claim never panics
-  claim result.pointers.size == rows.size
-  claim every i, pointer in result.pointers {
-    pointer < result.words.size and result.words[pointer] == rows[i]
-  }
-
-  // No word is stored twice, or for nothing.
-  claim result.words.all_distinct(word => word) and result.words.size <= rows.size
-  claim every word in result.words { rows.has(word) }
-
-  var words = List<List<Size>>(), pointers = List<Size>(), known = Map<List<Size>, Size>()
-  for row in rows {
-    invariant every word, place in known { place < words.size and words[place] == word }
-    invariant every place, word in words { known.get(word) == place and rows.has(word) }
-
-    pointer = known.get_or_insert(row, words.size)
-    if pointer == words.size { words.push(row) }
-    pointers.push(pointer)
-  }
-
-  Shared { words, pointers }
-}
 
 // Returns whether to move each column. This is the best choice that several hill climbs found, and
 // it may still save nothing. The first climb starts with every column moved, the second with just
@@ -65,7 +23,7 @@ pub fn choose_columns(
   row_count: Size,
   chip: Chip? = none,
 ) -> List<Bool> {
-  proved require can_be_tried(columns, row_count)
+  proved require are_countable(columns, row_count)
   claim never panics
   claim result.size == columns.size
 
@@ -93,7 +51,7 @@ pub fn improve(
   is_moved: [Bool],
   chip: Chip? = none,
 ) -> List<Bool> {
-  proved require can_be_tried(columns, row_count), is_moved.size == columns.size
+  proved require are_countable(columns, row_count), is_moved.size == columns.size
   claim never panics
   claim result.size == columns.size
 
@@ -109,15 +67,6 @@ pub fn improve(
   if found.cost < trial.split().cost(chip) { found.is_moved } else { is_moved }
 }
 
-// Each column has a value for each row, and no size that's worked out from them can overflow.
-pub spec fn can_be_tried(columns: [Column], row_count: Int) -> Bool {
-  (every column in columns { column.values.size == row_count })
-    and row_count <= 1 << 48
-    and row_count * (total_width(columns) + 57) <= 1 << 55
-}
-
-pub spec fn total_width(columns: [Column]) -> Int { columns.sum(column => Int(column.width)) }
-
 // The chips that both tables take, which count first, and then their bits.
 type Cost = (Size, Size)
 
@@ -126,7 +75,7 @@ type Choice { is_moved: List<Bool>, cost: Cost }
 // All that a choice's cost depends on. `word_count` is that of the second table.
 type Split { row_count: Size, row_width: Size, moved_width: Size, word_count: Size }
   claim @moved_width <= @row_width and @word_count <= @row_count
-  claim @row_width <= 1 << 55 and @row_count * (@row_width + 57) <= 1 << 55
+  claim @row_width <= 1 << 55 and @row_count * (@row_width + max_width) <= 1 << 55
 
 // With no chip, only bits count. A choice that doesn't save both chips and bits can't be used, so
 // it's charged the chips of one level. That way it never hides one that can.
@@ -161,7 +110,7 @@ fn Split.may_beat(self, limit: Cost, kept_width: Size, chip: Chip) -> Bool {
 // A climb can miss a choice that only just fits its chips. So this goes through every choice that
 // may beat the best so far, until there are no more or its effort is spent.
 fn try_all(columns: [Column], row_count: Size, chip: Chip, take best: Choice) -> Choice {
-  proved require can_be_tried(columns, row_count), best.is_moved.size == columns.size
+  proved require are_countable(columns, row_count), best.is_moved.size == columns.size
   claim never panics
   claim result.is_moved.size == columns.size
 
@@ -215,7 +164,7 @@ fn climb(
   start: [Bool],
   edit rng: random.Rng,
 ) -> Choice {
-  proved require can_be_tried(columns, row_count), start.size == columns.size
+  proved require are_countable(columns, row_count), start.size == columns.size
   claim never panics
   claim result.is_moved.size == columns.size
 
@@ -259,13 +208,13 @@ type Trial {
   hashes: List<u64>,  // One for each row.
   seen: List<u64>,    // A hash table for counting them, in which 0 is an empty place.
 }
-  claim can_be_tried(@columns, @hashes.size)
+  claim are_countable(@columns, @hashes.size)
   claim @multipliers.size == @columns.size and @is_moved.size == @columns.size
   claim @seen.size > @hashes.size and @seen.size.is_power_of_two()
 
 fn Trial.new(columns: [Column], row_count: Size, edit rng: random.Rng) -> Trial {
   from columns
-  proved require can_be_tried(columns, row_count)
+  proved require are_countable(columns, row_count)
   claim never panics
   claim result.columns.size == columns.size
 

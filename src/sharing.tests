@@ -1,10 +1,5 @@
 import ./costs { cost_for, least_cost, shapes_for }
 
-test "a repeated word is stored once" {
-  rows: List<List<Size>> = [[1, 2], [2, 1], [1, 2], [1, 2]]
-  expect share(rows) == Shared { words: [[1, 2], [2, 1]], pointers: [0, 1, 0, 0] }
-}
-
 // The first `linked` columns are drawn together, from a few words. The rest are noise.
 fn sample(seed: Int, row_count: Size, word_count: Size, linked: Size, noisy: Size) -> List<Column> {
   var rng = random.new(seed)

@@ -1,22 +1,18 @@
 // The packed control store.
-//
-// A row is a list of numbers, which are its columns: a code for each field, and then its
-// successor's step and target. Each column is either in the row's own word of the first table, or
-// in a word of the second table, which the row points to and may share with others.
 import bitset { BitSet }
 import ./chips { Chip }
+import ./columns { Column, are_columns_of, are_countable, columns_of, total_width }
 import ./fields {
   Field, are_exclusive, beats_every_cut, can_keep_pins, grouping_is_no_wider, is_grouping,
   keeps_pins, total_digits,
 }
 import ./grouping
 import ./microcode { Microcode, Row, Successor, step_number, target_number }
-import ./rom { Rom, Slot, most_digits, widest }
-import ./sharing { Column, total_width }
+import ./placing { Place, Tables, are_in_bounds, number_in }
+import ./rom { Rom, Slot, max_width, most_digits }
+import ./sharing
 
 pub type Table = first | second | dispatch
-pub type Level = first | second
-pub data Place { level: Level, slot: Slot }
 
 // With only one level, the pointer and the second table are both zero bits wide.
 pub type Store {
@@ -75,7 +71,7 @@ pub fn pack(wide: Microcode) -> Store {
 // one level if neither saves bits.
 fn smallest_from(wide: Microcode, fields: [Field], columns: [Column], is_moved: [Bool]) -> Store {
   proved require wide.is_valid(), is_grouping(fields, wide), are_columns_of(columns, wide, fields)
-  proved require sharing.can_be_tried(columns, wide.rows.size), is_moved.size == columns.size
+  proved require are_countable(columns, wide.rows.size), is_moved.size == columns.size
   claim never panics
   claim result.stands_for(wide) and result.fields == fields and result.is_sized_for(wide)
   claim not result.has_second_level() or result.bit_count() < result.one_level_bit_count()
@@ -162,28 +158,6 @@ pub spec fn is_same_row(a: Row, b: Row) -> Bool {
     and every signal: Int { a.signals.has(signal) == b.signals.has(signal) }
 }
 
-// Each column, and each word that's pointed to, is inside a table whose bits are counted.
-spec fn are_in_bounds(places: [Place], pointer: Slot, first: Rom, second: Rom) -> Bool {
-  first.has_room_for(pointer)
-    and (every place in places {
-      if place.level is :first {
-        first.has_room_for(place.slot)
-      } else {
-        second.has_room_for(place.slot)
-      }
-    })
-    and every address in 0..first.word_count { first.number(address, pointer) < second.word_count }
-}
-
-// What the tables hold for one column of a row.
-spec fn number_in(place: Place, address: Int, pointer: Slot, first: Rom, second: Rom) -> Int {
-  opaque
-  match place.level {
-    :first => first.number(address, place.slot)
-    :second => second.number(first.number(address, pointer), place.slot)
-  }
-}
-
 spec fn Store.number(self, index: Int, address: Int) -> Int {
   place = @places.get(index) else return 0
   number_in(place, address, @pointer, @first, @second)
@@ -246,53 +220,6 @@ spec fn Store.can_decode(self, address: Int) -> Bool {
     }
 }
 
-// Each column has the right number for each row, and together they're no wider than they have to
-// be.
-spec fn are_columns_of(columns: [Column], wide: Microcode, fields: [Field]) -> Bool {
-  columns.size == fields.size + 2
-    and total_width(columns) == total_digits(fields) + wide.successor_width()
-    and (every column in columns { column.values.size == wide.rows.size })
-    and every address, row in wide.rows {
-      columns[fields.size].values[address] == step_number(row.successor)
-        and columns[fields.size + 1].values[address] == target_number(row.successor)
-        and every index, field in fields {
-          field.is_code_for(columns[index].values[address], row.signals)
-        }
-    }
-}
-
-fn columns_of(wide: Microcode, fields: [Field]) -> List<Column> {
-  proved require wide.is_valid(), is_grouping(fields, wide)
-  claim never panics
-  claim are_columns_of(result, wide, fields)
-  claim wide.successor_width() <= 114
-
-  var columns = List<Column>()
-  for done, field in fields {
-    invariant columns.size == done and total_width(columns) == total_digits(fields[..done])
-    invariant every index, column in columns {
-      column.values.size == wide.rows.size and every address, row in wide.rows {
-        fields[index].is_code_for(column.values[address], row.signals)
-      }
-    }
-
-    columns.push(codes_of(field, wide.rows))
-  }
-
-  columns.push(Column.of(wide.steps()))
-  columns.push(Column.of(wide.targets()))
-  columns
-}
-
-fn codes_of(field: Field, rows: [Row]) -> Column {
-  proved require field.suits(rows)
-  claim never panics
-  claim result.values.size == rows.size and result.width == field.digit_count()
-  claim every address, row in rows { field.is_code_for(result.values[address], row.signals) }
-
-  Column.new(rows.map(row => field.encode(row.signals)), field.width())
-}
-
 fn Store.new(
   wide: Microcode,
   take fields: List<Field>,
@@ -301,12 +228,12 @@ fn Store.new(
 ) -> Store {
   require is_moved.size == columns.size
   proved require wide.is_valid(), is_grouping(fields, wide), are_columns_of(columns, wide, fields)
-  proved require sharing.can_be_tried(columns, wide.rows.size)
+  proved require are_countable(columns, wide.rows.size)
   claim never panics
   claim result.stands_for(wide)
   claim result.first.word_count * result.first.word_width
       + result.second.word_count * result.second.word_width
-    <= wide.rows.size * (total_width(columns) + 57)
+    <= wide.rows.size * (total_width(columns) + max_width)
   claim result.fields == old fields
   claim result.has_second_level() == is_moved.has(true)
   claim result.one_level_width() == total_width(columns)
@@ -317,132 +244,6 @@ fn Store.new(
 
   Tables { places, pointer, first, second } = take Tables.of(columns, is_moved, wide.rows.size)
   Store { fields, places, pointer, first, second, dispatch: Rom.of(wide.dispatch_table) }
-}
-
-type Tables { places: List<Place>, pointer: Slot, first: Rom, second: Rom }
-
-// Stores any columns, each in the level that was chosen for it.
-fn Tables.of(columns: [Column], is_moved: [Bool], row_count: Size) -> Tables {
-  require is_moved.size == columns.size
-  proved require sharing.can_be_tried(columns, row_count)
-  claim never panics
-  claim result.first.word_count * result.first.word_width
-      + result.second.word_count * result.second.word_width
-    <= row_count * (total_width(columns) + 57)
-  claim result.places.size == columns.size and result.first.word_count == row_count
-  claim are_in_bounds(result.places, result.pointer, result.first, result.second)
-  claim every index, column in columns {
-    every address, value in column.values {
-      number_in(result.places[index], address, result.pointer, result.first, result.second) == value
-    }
-  }
-
-  claim every index, place in result.places { (place.level is :second) == is_moved[index] }
-  claim result.places.sum(place => Int(place.slot.width)) == total_width(columns)
-  claim is_moved.has(true)
-    or (result.first.word_width == total_width(columns) and result.second.word_width == 0)
-
-  layout = lay_out(columns, is_moved)
-  shared =
-    sharing.share(List.filled_by(row_count, address => moved_part(columns, is_moved, address)))
-  prove if not is_moved.has(true) { shared.words.size <= 1 } by {
-    prove every word in shared.words {
-      word.size == columns.size and every number in word { number == 0 }
-    }
-  }
-
-  pointer = Slot { offset: layout.first_width, width: widest(shared.pointers) }
-
-  var first = Rom.new(row_count, pointer.end())
-  var second = Rom.new(shared.words.size, layout.second_width)
-  first.put_column(pointer, shared.pointers)
-  for index, column in columns {
-    invariant every address, value in shared.pointers { first.number(address, pointer) == value }
-    invariant every done in 0..index {
-      is_moved[done] or every address, value in columns[done].values {
-        first.number(address, layout.places[done].slot) == value
-      }
-    }
-
-    invariant every done in 0..index {
-      not is_moved[done] or every address, word in shared.words {
-        second.number(address, layout.places[done].slot) == word[done]
-      }
-    }
-
-    slot = layout.places[index].slot
-    if is_moved[index] {
-      second.put_column(slot, shared.words.map(word => word[index]))
-    } else {
-      first.put_column(slot, column.values)
-    }
-  }
-
-  Tables { places: layout.places, pointer, first, second }
-}
-
-// Returns a row's numbers, with 0 for each that stays in the first table.
-fn moved_part(columns: [Column], is_moved: [Bool], address: Size) -> List<Size> {
-  require is_moved.size == columns.size
-  proved require every column in columns { address < column.values.size }
-  claim never panics
-  claim result.size == columns.size
-  claim every index, number in result {
-    number == if is_moved[index] { columns[index].values[address] } else { 0 }
-  }
-
-  List.filled_by(columns.size, index => if is_moved[index] {
-    columns[index].values[address]
-  } else {
-    0
-  })
-}
-
-// The first table's width leaves out the pointer.
-type Layout { places: List<Place> = [], first_width: Size = 0, second_width: Size = 0 }
-
-// Puts each level's columns side by side, from bit 0.
-fn lay_out(columns: [Column], is_moved: [Bool]) -> Layout {
-  require is_moved.size == columns.size
-  claim never panics
-  claim result.places.size == columns.size
-  claim result.places.sum(place => Int(place.slot.width)) == total_width(columns)
-  claim result.first_width + result.second_width == total_width(columns)
-  claim is_moved.has(true) or result.second_width == 0
-  claim every index, place in result.places {
-    (place.level is :second) == is_moved[index]
-      and place.slot.width == columns[index].width
-      and place.slot.offset + place.slot.width
-        <= if is_moved[index] { result.second_width } else { result.first_width }
-  }
-
-  // No two columns share a bit.
-  claim every index, place in result.places {
-    every earlier in 0..index {
-      is_moved[earlier] != is_moved[index] or result.places[earlier].slot.is_apart_from(place.slot)
-    }
-  }
-
-  var layout = Layout {}
-  for index, column in columns {
-    if is_moved[index] {
-      layout.places.push(Place {
-        level: :second,
-        slot: Slot { offset: layout.second_width, width: column.width },
-      })
-
-      layout.second_width += column.width
-    } else {
-      layout.places.push(Place {
-        level: :first,
-        slot: Slot { offset: layout.first_width, width: column.width },
-      })
-
-      layout.first_width += column.width
-    }
-  }
-
-  layout
 }
 
 pub fn Store.rom(self, table: Table) -> read Rom {

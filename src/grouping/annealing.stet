@@ -242,8 +242,10 @@ fn Search.join(edit self, signal: Size, index: Size) {
   claim @plan.group_of == (old @plan.group_of).with_item_at(signal, index)
   claim @groups.size >= old @groups.size
 
-  prove every group in @groups { 0 <= @graph.digits_of(group.size, group.use_count) <= 57 } by {
-    digits_at_most(group.size + Int(group.use_count < @graph.row_count) - 1, 57)
+  prove every group in @groups {
+    0 <= @graph.digits_of(group.size, group.use_count) <= max_width
+  } by {
+    digits_at_most(group.size + Int(group.use_count < @graph.row_count) - 1, max_width)
   }
 
   if index == @groups.size { @groups.push(Group.empty(@graph)) }

@@ -8,7 +8,7 @@ const max_exact_rows = 1000
 
 // Of choices that tie, returns the lowest, so no column is moved for nothing.
 fn best_of_all(columns: [Column], row_count: Size, chip: Chip?) -> Choice {
-  proved require can_be_tried(columns, row_count), columns.size <= max_exact_columns
+  proved require are_countable(columns, row_count), columns.size <= max_exact_columns
   claim never panics
   claim result.is_moved.size == columns.size
 
@@ -42,7 +42,7 @@ inline fn has_column(choice: Size, index: Size) -> Bool {
 // Returns the number of words in the second table for each choice. This takes 64 rows at a time,
 // which is far quicker than going through the rows for every choice.
 fn count_words(columns: [Column], row_count: Size) -> List<Size> {
-  proved require can_be_tried(columns, row_count), columns.size <= max_exact_columns
+  proved require are_countable(columns, row_count), columns.size <= max_exact_columns
   claim never panics
   claim result.size == 1 << columns.size and every count in result { count <= row_count }
 

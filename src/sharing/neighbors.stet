@@ -9,7 +9,7 @@ const neighbor_effort = 1 << 27  // The values that it may compare, in about a t
 // Moves the columns in the order of how often neighbors agree in them, and climbs from the best
 // choice along the way.
 fn climb_from_neighbors(columns: [Column], row_count: Size, chip: Chip?) -> Choice {
-  proved require can_be_tried(columns, row_count)
+  proved require are_countable(columns, row_count)
   claim never panics
   claim result.is_moved.size == columns.size
 
@@ -31,7 +31,7 @@ fn climb_from_neighbors(columns: [Column], row_count: Size, chip: Chip?) -> Choi
 
 // Pairs as many rows as the effort allows, evenly spread, each with its nearest.
 fn neighbors(columns: [Column], row_count: Size) -> List<(Size, Size)> {
-  proved require can_be_tried(columns, row_count)
+  proved require are_countable(columns, row_count)
   claim never panics
   claim every pair in result { pair.0 < row_count and pair.1 < row_count }
 
@@ -45,7 +45,7 @@ fn neighbors(columns: [Column], row_count: Size) -> List<(Size, Size)> {
 // Returns the row that differs from this one in the fewest columns. A copy of it agrees in them
 // all, which tells nothing, so those come last.
 fn nearest_row(columns: [Column], row_count: Size, row: Size) -> Size {
-  proved require can_be_tried(columns, row_count), row < row_count
+  proved require are_countable(columns, row_count), row < row_count
   claim never panics
   claim result < row_count
 
