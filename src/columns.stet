@@ -6,6 +6,28 @@ import ./fields { Field, is_grouping, total_digits }
 import ./microcode { Microcode, Row, step_number, target_number }
 import ./rom { Width, max_width, widest }
 
+// What a column holds. A field is known by its number.
+pub type Role = field(Size) | step | target
+
+pub fn column_count(field_count: Size) -> Int { field_count + 2 }
+
+// Returns which of a row's columns has this role.
+pub inline fn Role.index(self, field_count: Size) -> Int {
+  match self {
+    :field(number) => number
+    :step => field_count
+    :target => field_count + 1
+  }
+}
+
+// Returns the role of each column, in order.
+pub fn roles(field_count: Size) -> List<Role> {
+  claim result.size == column_count(field_count)
+  claim every index, role in result { role.index(field_count) == index }
+
+  List.filled_by(field_count, number => Role.field(number)) + [Role.step, Role.target]
+}
+
 // One number from every row.
 pub type Column { pub readonly values: List<Size>, pub readonly width: Width }
   claim every value in @values { value < 1 << @width }
@@ -35,12 +57,12 @@ pub spec fn are_countable(columns: [Column], row_count: Int) -> Bool {
 // Each column has the right number for each row, and together they're no wider than they have to
 // be.
 pub spec fn are_columns_of(columns: [Column], wide: Microcode, fields: [Field]) -> Bool {
-  columns.size == fields.size + 2
+  columns.size == column_count(fields.size)
     and total_width(columns) == total_digits(fields) + wide.successor_width()
     and (every column in columns { column.values.size == wide.rows.size })
     and every address, row in wide.rows {
-      columns[fields.size].values[address] == step_number(row.successor)
-        and columns[fields.size + 1].values[address] == target_number(row.successor)
+      columns[Role.step.index(fields.size)].values[address] == step_number(row.successor)
+        and columns[Role.target.index(fields.size)].values[address] == target_number(row.successor)
         and every index, field in fields {
           field.is_code_for(columns[index].values[address], row.signals)
         }

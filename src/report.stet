@@ -2,6 +2,8 @@
 import unicode
 import ./chips { Chip }
 import ./chipset
+import ./columns { Role }
+import ./fields { Field }
 import ./machine { Machine }
 import ./microcode
 import ./placing { Level }
@@ -39,9 +41,10 @@ fn heading(title: Str, table: Rom) -> Text {
 
 fn column_lines(machine: Machine, packed: Store, level: Level) -> Text {
   var lines = List<List<Text>>()
-  for index, place in packed.places {
+  for role in columns.roles(packed.fields.size) {
+    place = packed.place(role)
     if place.level != level { continue }
-    (kind, meaning) = describe_column(machine, packed, index)
+    (kind, meaning) = describe_column(machine, packed, role)
     lines.push(["  {bit_range(place.slot)}", kind, meaning])
   }
 
@@ -61,23 +64,32 @@ fn bit_range(slot: Slot) -> Text {
 }
 
 // Returns what kind of column it is, and what its codes mean.
-fn describe_column(machine: Machine, packed: Store, index: Size) -> (Text, Text) {
-  if packed.fields.get(index) is some(field) {
-    codes = List.filled_by(field.code_count(), code => {
-      if field.decode(code) is some(signal) {
-        "{code}={machine.datapath.signals[signal].name}"
-      } else {
-        "{code}=(none)"
-      }
-    })
-
-    return (if field.is_pinned { "pinned" } else { "field" }, codes.join(" "))
+fn describe_column(machine: Machine, packed: Store, role: Role) -> (Text, Text) {
+  match role {
+    :field(number) => {
+      field = packed.fields[number]
+      (if field.is_pinned { "pinned" } else { "field" }, field_codes(machine, field))
+    }
+    :step => ("step", step_codes(machine))
+    :target => ("target", "the row that goto and if lead to")
   }
+}
 
-  if index > packed.fields.size { return ("target", "the row that goto and if lead to") }
+fn field_codes(machine: Machine, field: Field) -> Text {
+  codes = List.filled_by(field.code_count(), code => {
+    if field.decode(code) is some(signal) {
+      "{code}={machine.datapath.signals[signal].name}"
+    } else {
+      "{code}=(none)"
+    }
+  })
 
+  codes.join(" ")
+}
+
+fn step_codes(machine: Machine) -> Text {
   steps = Set.of(machine.microcode.steps()).keys().sorted()
-  ("step", steps.map(step => "{step}={step_name(machine, step)}").join(" "))
+  steps.map(step => "{step}={step_name(machine, step)}").join(" ")
 }
 
 fn step_name(machine: Machine, step: Size) -> Text {

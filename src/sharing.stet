@@ -7,7 +7,7 @@ part sharing/exact, sharing/neighbors
 import parallel
 import random
 import ./chips { Chip }
-import ./columns { Column, are_countable, total_width }
+import ./columns { Column, are_countable, column_count, total_width }
 import ./rom { max_width, width_for }
 
 const climb_count = 48

@@ -1,7 +1,9 @@
 // The packed control store.
 import bitset { BitSet }
 import ./chips { Chip }
-import ./columns { Column, are_columns_of, are_countable, columns_of, total_width }
+import ./columns {
+  Column, Role, are_columns_of, are_countable, column_count, columns_of, total_width,
+}
 import ./fields {
   Field, are_exclusive, beats_every_cut, can_keep_pins, grouping_is_no_wider, is_grouping,
   keeps_pins, total_digits,
@@ -23,7 +25,7 @@ pub type Store {
   pub readonly second: Rom,          // Each distinct word of the columns that were moved.
   pub readonly dispatch: Rom,        // The first row of each opcode.
 }
-  claim @places.size == @fields.size + 2
+  claim @places.size == column_count(@fields.size)
 
   claim are_in_bounds(@places, @pointer, @first, @second)
   claim every address in 0..@first.word_count { @can_decode(address) }
@@ -158,24 +160,26 @@ pub spec fn is_same_row(a: Row, b: Row) -> Bool {
     and every signal: Int { a.signals.has(signal) == b.signals.has(signal) }
 }
 
-spec fn Store.number(self, index: Int, address: Int) -> Int {
-  place = @places.get(index) else return 0
+spec fn Store.number(self, role: Role, address: Int) -> Int {
+  place = @places.get(role.index(@fields.size)) else return 0
   number_in(place, address, @pointer, @first, @second)
 }
 
 spec fn Store.turns_on(self, address: Int, signal: Int) -> Bool {
-  any index, field in @fields { field.turns_on(@number(index, address), signal) }
+  any index, field in @fields { field.turns_on(@number(:field(index), address), signal) }
 }
 
 // The bits at an address stand for just this row.
 pub spec fn Store.has_row(self, address: Int, row: Row) -> Bool {
   0 <= address < @first.word_count
-    and (every index, field in @fields { field.is_code_for(@number(index, address), row.signals) })
+    and (every index, field in @fields {
+      field.is_code_for(@number(:field(index), address), row.signals)
+    })
     and (every signal: Int {
       not row.signals.has(signal) or any field in @fields { field.signals.has(signal) }
     })
-    and @number(@fields.size, address) == step_number(row.successor) <= 1 << 56
-    and @number(@fields.size + 1, address) == target_number(row.successor)
+    and @number(:step, address) == step_number(row.successor) <= 1 << 56
+    and @number(:target, address) == target_number(row.successor)
 }
 
 pub spec fn Store.stands_for(self, wide: Microcode) -> Bool {
@@ -189,7 +193,7 @@ pub spec fn Store.stands_for(self, wide: Microcode) -> Bool {
 pub spec fn Store.fits_decoders(self, wide: Microcode) -> Bool {
   every index, signals in wide.pinned_fields {
     every address, row in wide.rows {
-      code = @number(index, address)
+      code = @number(:field(index), address)
       0 <= code <= signals.size
         and every at, signal in signals { row.signals.has(signal) == (code == at + 1) }
     }
@@ -214,9 +218,10 @@ spec fn Store.is_sized_for(self, wide: Microcode) -> Bool {
 
 // Each number at an address means something, so the row can be decoded.
 spec fn Store.can_decode(self, address: Int) -> Bool {
-  (every index in 0..@places.size { @number(index, address) <= 1 << 56 })
+  @number(:step, address) <= 1 << 56
+    and @number(:target, address) <= 1 << 56
     and every index, field in @fields {
-      @number(index, address) < field.signals.size + Int(field.has_idle_code)
+      @number(:field(index), address) < field.signals.size + Int(field.has_idle_code)
     }
 }
 
@@ -253,6 +258,8 @@ pub fn Store.rom(self, table: Table) -> read Rom {
     :dispatch => @dispatch
   }
 }
+
+pub inline fn Store.place(self, role: Role) -> Place { @places[role.index(@fields.size)] }
 
 pub fn Store.has_second_level(self) -> Bool { @places.any(place => place.level is :second) }
 
@@ -300,25 +307,27 @@ pub fn Store.one_level_chip_count(self, chip: Chip, row_width: Size) -> Size {
 pub fn Store.fetch(self, address: Size, edit signals: BitSet) -> Successor {
   require address < @first.word_count
   claim every signal: Int { signals.has(signal) == @turns_on(address, signal) }
-  claim result == Successor.of(@number(@fields.size, address), @number(@fields.size + 1, address))
+  claim result == Successor.of(@number(:step, address), @number(:target, address))
   claim never panics
 
   pointer = @first.get(address, @pointer)
   signals.clear()
   for index, field in @fields {
-    if field.decode(@column(index, address, pointer)) is some(signal) { signals.add(signal) }
+    if field.decode(@column(:field(index), address, pointer)) is some(signal) {
+      signals.add(signal)
+    }
   }
 
-  Successor.of(@column(@fields.size, address, pointer), @column(@fields.size + 1, address, pointer))
+  Successor.of(@column(:step, address, pointer), @column(:target, address, pointer))
 }
 
-inline fn Store.column(self, index: Size, address: Size, pointer: Size) -> Size {
-  require index < @places.size, address < @first.word_count
+inline fn Store.column(self, role: Role, address: Size, pointer: Size) -> Size {
+  require role.index(@fields.size) < @places.size, address < @first.word_count
   proved require pointer == @first.number(address, @pointer)
   claim never panics
-  claim result == @number(index, address)
+  claim result == @number(role, address)
 
-  place = @places[index]
+  place = @place(role)
   match place.level {
     :first => @first.get(address, place.slot)
     :second => @second.get(pointer, place.slot)

@@ -3,7 +3,8 @@
 // A choice is a number here, with a bit for each column that's moved.
 part of sharing
 
-const max_exact_columns = 16 + 2  // The fields, the step and the target.
+const max_exact_fields = 16
+const max_exact_columns = column_count(max_exact_fields)
 const max_exact_rows = 1000
 
 // Of choices that tie, returns the lowest, so no column is moved for nothing.
