@@ -1,13 +1,14 @@
 import random
 import ./blueprints { Blueprint }
 import ./model { Model, cut }
+import ./packing
 import ./samples { campus8 }
 
 // Runs both versions, which have to end in the same state.
 fn run_both(text: Str, program: [u64] = []) -> State {
   loaded = machine.parse(text)
   state = run(loaded, loaded.microcode, program, 100)
-  expect run(loaded, store.pack(loaded.microcode), program, 100) == state
+  expect run(loaded, packing.pack(loaded.microcode), program, 100) == state
   state
 }
 
@@ -80,7 +81,7 @@ test "a machine that never halts is stopped" {
 
 test "random programs do the same on both versions of the example" {
   loaded = machine.parse(campus8)
-  packed = store.pack(loaded.microcode)
+  packed = packing.pack(loaded.microcode)
   var rng = random.new(1), rows_reached = Set<Size>()
   for _ in 0..1000 {
     program = List.filled_by(256, _ => u64(rng.below(4) * 64 + rng.below(60)))
@@ -125,7 +126,7 @@ test "both versions of a random machine do what a plain model of it does" (seed:
     blueprint = Blueprint.random(edit rng)
     loaded = machine.parse(blueprint.text(edit rng))
     check_against_model(blueprint, loaded, loaded.microcode, edit rng)
-    check_against_model(blueprint, loaded, store.pack(loaded.microcode), edit rng)
+    check_against_model(blueprint, loaded, packing.pack(loaded.microcode), edit rng)
   }
 }
 

@@ -1,5 +1,6 @@
 import system { FakeDisk }
 import tasks
+import ./packing
 import ./samples { lettered }
 
 with Fs, Disk, FileInfo, FileControl = FakeDisk.new()
@@ -7,7 +8,7 @@ with Fs, Disk, FileInfo, FileControl = FakeDisk.new()
 const chip = Chip { word_count: 2, word_width: 1 }
 
 // This takes four chips.
-fn sample() -> Store { store.pack(lettered("a b ab -")) }
+fn sample() -> Store { packing.pack(lettered("a b ab -")) }
 
 fn images_of(packed: Store) -> Map<Text, List<u8>> {
   Map.of(chipset.sockets(packed, chip), socket => {
@@ -77,7 +78,7 @@ test "of several runs at once, one writes its images and the others write none" 
   // The last has only a dispatch table, so none of its names is in another's way.
   var dispatching = lettered("- -")
   dispatching.dispatch_table = [0, 1]
-  stores = [sample(), store.pack(lettered("a b c")), store.pack(dispatching)]
+  stores = [sample(), packing.pack(lettered("a b c")), packing.pack(dispatching)]
   has_written = simulate(only: [], () => tasks.map(stores, packed => {
     _ = write("out", packed, chip) catch io.Error { reason: :not_empty, .. } { return false }
     true

@@ -9,6 +9,7 @@ import system
 import ./chips { Chip }
 import ./images
 import ./machine
+import ./packing
 import ./program
 import ./report
 import ./source { Mistake }
@@ -97,8 +98,8 @@ fn run(options: Options) -> Bool {
   }
 
   packed = match options.chip {
-    some(chip) => store.pack_for(loaded.microcode, chip)
-    none => store.pack(loaded.microcode)
+    some(chip) => packing.pack_for(loaded.microcode, chip)
+    none => packing.pack(loaded.microcode)
   }
 
   if options.chip is some(chip) { check_chip_count(packed.chip_count(chip), chip) }

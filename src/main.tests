@@ -46,7 +46,7 @@ test "damaged files never crash it" (changes: [(u8, u8?); 2]) {
 
   (machine_text, program_text) = words.join(" ").cut_text("===")
   loaded = machine.parse(machine_text) catch Mistake(_) { return }
-  packed = store.pack(loaded.microcode)
+  packed = packing.pack(loaded.microcode)
   expect report.sizes(loaded, packed).contains("Saved") and report.layout(loaded, packed) != ""
 
   assembled = program.assemble(program_text else "", loaded) catch Mistake(_) { return }
@@ -57,7 +57,7 @@ test "the files that get damaged start out sound" {
   (machine_text, program_text) = every_feature.cut_text("===")
   loaded = machine.parse(machine_text)
   assembled = program.assemble(program_text else "", loaded)
-  expect trial.run(loaded, store.pack(loaded.microcode), assembled, 100).verdict() == :passed
+  expect trial.run(loaded, packing.pack(loaded.microcode), assembled, 100).verdict() == :passed
 }
 
 // A thorough run damages these files' bytes and the arguments, and fails if the command panics.

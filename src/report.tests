@@ -5,6 +5,7 @@ import system { FakeDisk }
 import ./blueprints { Blueprint }
 import ./costs { Cost, Shape, cost_of }
 import ./images
+import ./packing
 import ./samples { campus8 }
 
 // The words of one table as they're listed, each with its highest bit first.
@@ -91,7 +92,7 @@ fn check_tables(printout: Str, rows: [blueprints.Row], first_rows: [Int]) {
 
 fn check_printout(text: Str) {
   loaded = machine.parse(text)
-  packed = store.pack(loaded.microcode)
+  packed = packing.pack(loaded.microcode)
   printout = layout(loaded, packed) + contents(packed)
   first_rows = loaded.microcode.dispatch_table.map(address => Int(address))
   check_tables(printout, machine.rows_by_name(loaded), first_rows)
@@ -132,7 +133,7 @@ test "the example's pinned fields keep their codes when a row is added" {
     + "field a_out b_out x_out\nfield sp_dec sp_inc\n"
     + each("", "pc_out x_in sp_inc -> fetch\n")
   loaded = machine.parse(text)
-  printout = layout(loaded, store.pack(loaded.microcode))
+  printout = layout(loaded, packing.pack(loaded.microcode))
   expect printout.contains(" 0=(none) 1=a_out 2=b_out 3=x_out\n")
   expect printout.contains(" 0=(none) 1=sp_dec 2=sp_inc\n")
   check_printout(text)
@@ -141,7 +142,7 @@ test "the example's pinned fields keep their codes when a row is added" {
 test "the example's conditions keep their codes when an earlier row tests the other one" {
   nop = each("-> fetch", "-> fetch if carry\n-> fetch")
   loaded = machine.parse(campus8.replace("nop 0x01: -> fetch", "nop 0x01: {nop}"))
-  expect layout(loaded, store.pack(loaded.microcode)).contains(" 3=if(zero) 4=if(carry)\n")
+  expect layout(loaded, packing.pack(loaded.microcode)).contains(" 3=if(zero) 4=if(carry)\n")
 }
 
 fn digits(number: Int) -> Int {
@@ -236,7 +237,7 @@ test "the printout keeps every rule for the machine that was written" (seed: u32
   var rng = random.new(seed)
   blueprint = Blueprint.random(edit rng)
   loaded = machine.parse(blueprint.text(edit rng))
-  packed = store.pack(loaded.microcode)
+  packed = packing.pack(loaded.microcode)
   printout = layout(loaded, packed) + sizes(loaded, packed) + contents(packed)
 
   check_against_blueprint(printout, blueprint)
@@ -325,7 +326,7 @@ test "chips that are burned from the images, and wired as printed, hold the mach
   blueprint = Blueprint.random(edit rng)
   chip = Chip { word_count: 4 << rng.below(4), word_width: rng.between(2, 12) }
   loaded = machine.parse(blueprint.text(edit rng))
-  packed = store.pack_for(loaded.microcode, chip)
+  packed = packing.pack_for(loaded.microcode, chip)
   image_count = images.write("out", packed, chip)
   printed = layout(loaded, packed, chip) + sizes(loaded, packed, chip) + chip_list(packed, chip)
 
