@@ -135,6 +135,15 @@ pub fn Microcode.bit_count(self) -> Size {
   @rows.size * @row_width() + Rom.of(@dispatch_table).bit_count()
 }
 
+// Returns the number of chips that the wide version takes.
+pub fn Microcode.chip_count(self, chip: Chip) -> Size {
+  proved require @is_valid()
+  claim result == @chips_with(@signal_count, chip)
+
+  chip.count_for(@rows.size, @row_width())
+    + chip.count_for(@dispatch_table.size, widest(@dispatch_table))
+}
+
 pub spec fn Microcode.uses(self, signal: Int) -> Bool {
   any row in @rows { row.signals.has(signal) }
 }

@@ -121,7 +121,7 @@ pub fn pack_for(wide: Microcode, chip: Chip) -> Store {
 fn better_of(take best: Store, take candidate: Store, chip: Chip) -> Store {
   chip_count = candidate.chip_count(chip)
   bit_count = candidate.bit_count()
-  saves_both = chip_count < candidate.one_level_chip_count(chip, candidate.one_level_width())
+  saves_both = chip_count < candidate.one_level_chip_count(chip)
     and bit_count < candidate.one_level_bit_count()
   if saves_both and (chip_count, bit_count) < (best.chip_count(chip), best.bit_count()) {
     candidate

@@ -8,7 +8,7 @@ import ./machine { Machine }
 import ./microcode
 import ./placing { Level }
 import ./rom { Rom, Slot }
-import ./store { Store }
+import ./store { Store, Table }
 
 // Says what each bit of each table means.
 pub fn layout(machine: Machine, packed: Store, chip: Chip? = none) -> Text {
@@ -101,36 +101,60 @@ fn step_name(machine: Machine, step: Size) -> Text {
   }
 }
 
+// One way to store the microcode. It has a count of chips only if a chip was named.
+type Version { name: Text, shapes: Text, bit_count: Size, chip_count: Size? }
+
+// The wide version is the first.
+fn versions(machine: Machine, packed: Store, chip: Chip?) -> List<Version> {
+  microcode = machine.microcode
+  dispatch = if machine.opcode_part is none { "" } else { " + {shape(packed.dispatch)}" }
+  wide = Version {
+    name: "wide",
+    shapes: "{microcode.rows.size} x {microcode.row_width()}{dispatch}",
+    bit_count: microcode.bit_count(),
+    chip_count: chip.map(kind => microcode.chip_count(kind)),
+  }
+
+  one_level = Version {
+    name: "one level",
+    shapes: "{packed.first.word_count} x {packed.one_level_width()}{dispatch}",
+    bit_count: packed.one_level_bit_count(),
+    chip_count: chip.map(kind => packed.one_level_chip_count(kind)),
+  }
+
+  if not packed.has_second_level() { return [wide, one_level] }
+
+  two_levels = Version {
+    name: "two levels",
+    shapes: "{shape(packed.first)} + {shape(packed.second)}{dispatch}",
+    bit_count: packed.bit_count(),
+    chip_count: chip.map(kind => packed.chip_count(kind)),
+  }
+
+  [wide, one_level, two_levels]
+}
+
+fn titles(chip: Chip?) -> List<Text> {
+  always: List<Text> = ["Version", "Words x width", "Bits"]
+  if chip is none { always } else { always + ["Chips"] }
+}
+
+fn Version.cells(self) -> List<Text> {
+  var cells: List<Text> = [@name, @shapes, @bit_count.with_commas()]
+  if @chip_count is some(count) { cells.push(count.with_commas()) }
+  cells
+}
+
 // Compares the sizes of the versions, table by table.
 pub fn sizes(machine: Machine, packed: Store, chip: Chip? = none) -> Text {
-  wide = machine.microcode
-  dispatch = if machine.opcode_part is none { "" } else { " + {shape(packed.dispatch)}" }
-  var lines: List<List<Text>> = [
-    ["Version", "Words x width", "Bits"],
-    ["wide", "{wide.rows.size} x {wide.row_width()}{dispatch}", wide.bit_count().with_commas()],
-    [
-      "one level",
-      "{packed.first.word_count} x {packed.one_level_width()}{dispatch}",
-      packed.one_level_bit_count().with_commas(),
-    ],
-  ]
+  listed = versions(machine, packed, chip)
+  lines = [titles(chip)] + listed.map(version => version.cells())
 
-  if packed.has_second_level() {
-    tables = "{shape(packed.first)} + {shape(packed.second)}{dispatch}"
-    lines.push(["two levels", tables, packed.bit_count().with_commas()])
-  }
-
-  if chip is some(kind) {
-    lines[0].push("Chips")
-    lines[1].push(packed.one_level_chip_count(kind, wide.row_width()).with_commas())
-    lines[2].push(packed.one_level_chip_count(kind, packed.one_level_width()).with_commas())
-    if packed.has_second_level() { lines[3].push(packed.chip_count(kind).with_commas()) }
-  }
-
-  saved = wide.bit_count() - packed.bit_count()
-  percent = (100.0 * F64(saved) / F64(wide.bit_count())).to_fixed(1)
+  wide_count = listed[0].bit_count
+  saved = wide_count - packed.bit_count()
+  percent = (100.0 * F64(saved) / F64(wide_count)).to_fixed(1)
   unicode.format_table(lines, [:left, :left, :right, :right])
-    + "Saved {saved.with_commas()} of {wide.bit_count().with_commas()} bits ({percent}%).\n"
+    + "Saved {saved.with_commas()} of {wide_count.with_commas()} bits ({percent}%).\n"
 }
 
 fn shape(table: Rom) -> Text { "{table.word_count} x {table.word_width}" }
@@ -153,12 +177,12 @@ pub fn chip_list(packed: Store, chip: Chip) -> Text {
 // Lists every word that has to be programmed, with bit 0 on the right.
 pub fn contents(packed: Store) -> Text {
   var text = ""
-  tables = [("first", packed.first), ("second", packed.second), ("dispatch", packed.dispatch)]
-  for (name, table) in tables {
-    if table.word_width == 0 { continue }
-    digits = "{table.word_count - 1}".size
-    for address in 0..table.word_count {
-      text.add("{name} {address.zero_pad(digits)} {table.binary(address)}\n")
+  for table in Table.all {
+    words = packed.rom(table)
+    if words.word_width == 0 { continue }
+    digits = "{words.word_count - 1}".size
+    for address in 0..words.word_count {
+      text.add("{table.name} {address.zero_pad(digits)} {words.binary(address)}\n")
     }
   }
 

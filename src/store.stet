@@ -109,12 +109,11 @@ pub fn Store.chip_count(self, chip: Chip) -> Size {
     + chip.count_for(@dispatch.word_count, @dispatch.word_width)
 }
 
-// Returns the count with one level whose rows are this wide, which goes for the wide version too.
-pub fn Store.one_level_chip_count(self, chip: Chip, row_width: Size) -> Size {
+pub fn Store.one_level_chip_count(self, chip: Chip) -> Size {
   claim result
-    == chip.needed_for(@first.word_count, row_width)
+    == chip.needed_for(@first.word_count, @one_level_width())
       + chip.needed_for(@dispatch.word_count, @dispatch.word_width)
 
-  chip.count_for(@first.word_count, row_width)
+  chip.count_for(@first.word_count, @one_level_width())
     + chip.count_for(@dispatch.word_count, @dispatch.word_width)
 }
