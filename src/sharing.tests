@@ -50,7 +50,7 @@ test "with no help from a climb, no choice that's skipped is better" (seed: u32)
   none_moved = List.filled(columns.size, false)
   cost = cost_for(columns, none_moved, chip)
   one_level = Choice { is_moved: none_moved, cost: (cost.chip_count, cost.bit_count) }
-  found = try_all(columns, row_count, chip, one_level)
+  found = branch_and_bound(columns, row_count, chip, one_level)
   expect cost_for(columns, found.is_moved, chip) == least_cost(columns, chip)
 }
 

@@ -15,16 +15,7 @@ fn best_of_all(columns: [Column], row_count: Size, chip: Chip?) -> Choice {
 
   word_counts = count_words(columns, row_count)
   costs = List.filled_by(word_counts.size, choice => {
-    var row_width = 0, moved_width = 0
-    for index, column in columns {
-      invariant 0 <= moved_width <= row_width and row_width == total_width(columns[..index])
-
-      row_width += column.width
-      if has_column(choice, index) { moved_width += column.width }
-    }
-
-    split = Split { row_count, row_width, moved_width, word_count: word_counts[choice] }
-    split.cost(chip)
+    Split.of(columns, row_count, word_counts[choice], index => has_column(choice, index)).cost(chip)
   })
 
   best = costs.find_min_by(cost => cost) else panic("moving nothing is a choice")

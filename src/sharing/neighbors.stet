@@ -18,12 +18,12 @@ fn climb_from_neighbors(columns: [Column], row_count: Size, chip: Chip?) -> Choi
   order = List<Size>.filled_by(columns.size, index => index).sorted_by(index => -votes[index])
 
   var rng = random.new(0)
-  var trial = Trial.new(columns, row_count, edit rng)
-  var best = Choice { is_moved: copy trial.is_moved, cost: trial.split().cost(chip) }
+  var tally = Tally.new(columns, row_count, edit rng)
+  var best = Choice { is_moved: copy tally.is_moved, cost: tally.split().cost(chip) }
   for index in order {
-    trial.toggle(index)
-    cost = trial.split().cost(chip)
-    if cost < best.cost { best = Choice { is_moved: trial.is_moved, cost } }
+    tally.toggle(index)
+    cost = tally.split().cost(chip)
+    if cost < best.cost { best = Choice { is_moved: tally.is_moved, cost } }
   }
 
   climb(columns, row_count, chip, best.is_moved, edit rng)
