@@ -7,7 +7,7 @@ import ./fields {
 }
 import ./grouping
 import ./microcode { Microcode }
-import ./sharing
+import ./sharing { Choice }
 import ./store { Store, is_same_row, pinned_codes_fit }
 
 pub fn pack(wide: Microcode) -> Store {
@@ -35,27 +35,8 @@ pub fn pack(wide: Microcode) -> Store {
   // Packing never makes the store larger.
   claim result.bit_count() <= wide.size_with(wide.signal_count)
 
-  fields = grouping.group_signals(wide)
-  proof grouping_is_no_wider(fields, wide)
-  columns = columns_of(wide, fields)
-  for_bits = sharing.choose_columns(columns, fields.size, wide.rows.size)
-  packed = smallest_from(wide, fields, columns, for_bits)
-  packed.check_against(wide)
-  packed
-}
-
-// Returns the store for this choice, or for a better one if a second look finds any. It has just
-// one level if neither saves bits.
-fn smallest_from(wide: Microcode, fields: [Field], columns: [Column], is_moved: [Bool]) -> Store {
-  proved require wide.is_valid(), is_grouping(fields, wide), are_columns_of(columns, wide, fields)
-  proved require are_countable(columns, wide.rows.size), is_moved.size == columns.size
-  claim never panics
-  claim result.stands_for(wide) and result.fields == fields and result.is_sized_for(wide)
-  claim not result.has_second_level() or result.bit_count() < result.one_level_bit_count()
-
-  packed = Store.new(wide, fields, columns, sharing.improve(columns, wide.rows.size, is_moved))
-  if packed.bit_count() < packed.one_level_bit_count() { return packed }
-  Store.new(wide, fields, columns, List.filled(columns.size, false))
+  packer = Packer.new(wide)
+  packer.cheapest(packer.candidates(none), none)
 }
 
 // Packs into the same fields as `pack`, but for the fewest chips and then the fewest bits.
@@ -85,47 +66,128 @@ pub fn pack_for(wide: Microcode, chip: Chip) -> Store {
   claim result.chip_count(chip) <= wide.chips_with(wide.signal_count, chip)
   claim result.bit_count() <= wide.size_with(wide.signal_count)
 
-  fields = grouping.group_signals(wide)
+  packer = Packer.new(wide)
   proof {
-    grouping_is_no_wider(fields, wide)
     rest = wide.successor_width()
     chips.narrower_needs_no_more(
       chip,
       wide.rows.size,
-      total_digits(fields) + rest,
+      total_digits(packer.fields) + rest,
       wide.signal_count + rest,
     )
   }
 
-  prove wide.size_with(total_digits(fields)) <= wide.size_with(wide.signal_count)
-  columns = columns_of(wide, fields)
-  for_bits = sharing.choose_columns(columns, fields.size, wide.rows.size)
-  for_chips = sharing.choose_columns(columns, fields.size, wide.rows.size, chip)
-  usual = smallest_from(wide, fields, columns, for_bits)
-  prove identical(usual, pack(wide))
-  improved = sharing.improve(columns, wide.rows.size, for_chips, chip)
+  candidates = packer.candidates(chip)
 
-  // A search for chips may miss the layout for bits, so that's a candidate too. The earlier one
-  // wins a tie, so a second look never changes a machine's wiring for nothing.
-  var packed = Store.new(wide, fields, columns, List.filled(columns.size, false))
-  packed = better_of(packed, Store.new(wide, fields, columns, for_bits), chip)
-  packed = better_of(packed, Store.new(wide, fields, columns, for_chips), chip)
-  packed = better_of(packed, usual, chip)
-  packed = better_of(packed, Store.new(wide, fields, columns, improved), chip)
-  packed.check_against(wide)
-  proof pinned_codes_fit(packed, wide)
+  // Any second level that `pack` uses is one of these.
+  prove identical(pack(wide), packer.cheapest(packer.candidates(none), none))
+  prove packer.candidates(none).size == 1
+  prove identical(packer.candidates(none)[0], candidates[2])
+  prove if pack(wide).has_second_level() {
+    any candidate in candidates { identical(pack(wide), candidate) }
+  }
+
+  packer.cheapest(candidates, chip)
+}
+
+// Microcode whose fields are settled, so that only its second table is left to choose.
+type Packer { wide: read Microcode, fields: List<Field>, columns: List<Column> }
+  claim @wide.is_valid() and can_keep_pins(@wide)
+  claim is_grouping(@fields, @wide) and keeps_pins(@fields, @wide)
+  claim are_columns_of(@columns, @wide, @fields) and are_countable(@columns, @wide.rows.size)
+
+fn Packer.new(wide: Microcode) -> Packer {
+  proved require wide.is_valid(), wide.is_countable(), can_keep_pins(wide)
+  claim never panics
+  claim identical(result.wide, wide) and beats_every_cut(result.fields, wide)
+  claim every field in result.fields { are_exclusive(field.signals, wide.rows) }
+  claim 0 <= total_digits(result.fields) <= wide.signal_count
+  claim wide.size_with(total_digits(result.fields)) <= wide.size_with(wide.signal_count)
+
+  fields = grouping.group_signals(wide)
+  proof grouping_is_no_wider(fields, wide)
+  columns = columns_of(wide, fields)
+  Packer { wide, fields, columns }
+}
+
+// Runs the searches for a second table, and returns a store for what each found. Of two that cost
+// the same, the earlier one wins. So a change to this order would rewire machines for nothing.
+fn Packer.candidates(self, chip: Chip?) -> List<Store> {
+  claim never panics
+  claim every candidate in result { @is_packed_in(candidate) }
+
+  climbed_for_bits = @best_climb(none)
+  best_for_bits = @store(cheaper_of(climbed_for_bits, @last_search(none)).is_moved)
+  kind = chip else return [best_for_bits]
+
+  // The searches for chips may miss a choice that was found for bits, so those are candidates too.
+  [
+    @store(climbed_for_bits.is_moved),
+    @store(sharing.branch_and_bound(@columns, @wide.rows.size, kind, @best_climb(kind)).is_moved),
+    best_for_bits,
+    @store(@last_search(kind).is_moved),
+  ]
+}
+
+fn Packer.best_climb(self, chip: Chip?) -> Choice {
+  sharing.best_climb(@columns, @fields.size, @wide.rows.size, chip)
+}
+
+// Finds the best of all choices for a small store, and for a larger one, some that climbs miss.
+fn Packer.last_search(self, chip: Chip?) -> Choice {
+  row_count = @wide.rows.size
+  if @columns.size <= sharing.max_exact_columns and row_count <= sharing.max_exact_rows {
+    sharing.best_of_all(@columns, row_count, chip)
+  } else {
+    sharing.climb_from_neighbors(@columns, row_count, chip)
+  }
+}
+
+fn cheaper_of(take earlier: Choice, take later: Choice) -> Choice {
+  if later.cost < earlier.cost { later } else { earlier }
+}
+
+// Returns the earliest of the cheapest candidates, or one level if none of them saves anything. The
+// searches only propose, so this goes by the stores' real sizes.
+fn Packer.cheapest(self, candidates: [Store], chip: Chip?) -> Store {
+  proved require every candidate in candidates { @is_packed_in(candidate) }
+  claim never panics
+  claim @is_packed_in(result) and result.fits_decoders(@wide)
+  claim every address, row in @wide.rows { is_same_row(result.expand(address), row) }
+  claim if result.has_second_level() {
+    saves(result, chip) and any candidate in candidates { identical(result, candidate) }
+  }
+
+  claim every candidate in candidates {
+    not saves(candidate, chip) or cost(result, chip) <= cost(candidate, chip)
+  }
+
+  saving = candidates.filter(candidate => saves(candidate, chip))
+  packed =
+    saving.min_by(candidate => cost(candidate, chip)) else @store(List.filled(@columns.size, false))
+
+  packed.check_against(@wide)
+  proof pinned_codes_fit(packed, @wide)
   packed
 }
 
-// Returns the candidate if it saves both chips and bits over one level, and costs less than `best`.
-fn better_of(take best: Store, take candidate: Store, chip: Chip) -> Store {
-  chip_count = candidate.chip_count(chip)
-  bit_count = candidate.bit_count()
-  saves_both = chip_count < candidate.one_level_chip_count(chip)
-    and bit_count < candidate.one_level_bit_count()
-  if saves_both and (chip_count, bit_count) < (best.chip_count(chip), best.bit_count()) {
-    candidate
-  } else {
-    best
-  }
+spec fn Packer.is_packed_in(self, packed: Store) -> Bool {
+  packed.stands_for(@wide) and packed.fields == @fields and packed.is_sized_for(@wide)
+}
+
+fn Packer.store(self, is_moved: [Bool]) -> Store {
+  require is_moved.size == @columns.size
+  claim @is_packed_in(result)
+
+  Store.new(@wide, @fields, @columns, is_moved)
+}
+
+// Returns true if the store takes fewer bits than one level would, and for a chip, fewer chips too.
+fn saves(packed: Store, chip: Chip?) -> Bool {
+  packed.bit_count() < packed.one_level_bit_count()
+    and (chip is not some(kind) or packed.chip_count(kind) < packed.one_level_chip_count(kind))
+}
+
+fn cost(packed: Store, chip: Chip?) -> sharing.Cost {
+  (if chip is some(kind) { packed.chip_count(kind) } else { 0 }, packed.bit_count())
 }

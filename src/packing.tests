@@ -1,6 +1,6 @@
 import bitset { BitSet }
 import random
-import ./costs { Cost, Shape, cost_of, least_cost }
+import ./costs { Cost, Shape, cost_for, cost_of, least_cost }
 import ./machine
 import ./microcode { Row }
 import ./rom { Rom }
@@ -99,6 +99,23 @@ test "a small store has the fewest bits for its fields, or the fewest chips and 
 test "a store of 16 fields and 1,000 rows has the fewest bits for its fields" {
   var rng = random.new(17)
   expect pack(with_fields(16, 1000, edit rng)).bit_count() == 24_035
+}
+
+test "an earlier choice wins a tie with the best of all" {
+  // The last column takes no bits, so it costs the same in either table.
+  columns = sharing.sample(0, 40, 3, 4, 1) + [Column.of(List.filled(40, 0))]
+  is_moved = [true, true, true, true, false, each(false, true)].list()
+  earlier = Choice { is_moved, cost: (0, cost_for(columns, is_moved).bit_count) }
+  expect cheaper_of(earlier, sharing.best_of_all(columns, 40, none)).is_moved == is_moved
+}
+
+// In these seeds, the last search finds another second table with as few bits.
+test "the climbs' layout wins a tie with the last search's" {
+  (wide, _) = small_store_and_chip(each(10, 14, 26))
+  packer = Packer.new(wide)
+  (climbed, last) = (packer.best_climb(none), packer.last_search(none))
+  expect climbed.cost == last.cost and climbed.is_moved != last.is_moved
+  expect pack(wide).places.map(place => place.level is :second) == climbed.is_moved
 }
 
 // This is the only such tie in the first 1,500 seeds. The climbs for bits stop at 715, and the

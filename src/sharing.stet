@@ -1,4 +1,4 @@
-// Decides what goes in the second table.
+// Searches for the columns to move to the second table. packing.stet says which searches run.
 //
 // Moving a column there stores it once for each distinct word, and not once for each row. But each
 // row then needs a pointer, and each column that moves can make more of the words distinct.
@@ -10,68 +10,12 @@ import ./chips { Chip }
 import ./columns { Column, are_countable, column_count, total_width }
 import ./rom { max_width, width_for }
 
-// Returns whether to move each column. This is the best choice that several hill climbs found, and
-// it may still save nothing. The first climb starts with every column moved, the second with just
-// the first `field_count`, and the rest at random. For a chip, `branch_and_bound` then looks for a
-// better one.
-pub fn choose_columns(
-  columns: [Column],
-  field_count: Size,
-  row_count: Size,
-  chip: Chip? = none,
-) -> List<Bool> {
-  proved require are_countable(columns, row_count)
-  claim never panics
-  claim result.size == columns.size
-
-  choices = parallel.filled_by(climb_count, seed => {
-    var rng = random.new(seed)
-    chance = rng.float()
-    start = List.filled_by(columns.size, index => match seed {
-      0 => true
-      1 => index < field_count
-      else => rng.chance(chance)
-    })
-
-    climb(columns, row_count, chip, start, edit rng)
-  })
-
-  best = choices.min_by(choice => choice.cost) else panic("there's at least one climb")
-  if chip is some(kind) {
-    branch_and_bound(columns, row_count, kind, best).is_moved
-  } else {
-    best.is_moved
-  }
-}
-
-// Takes a second look, and returns `is_moved` unless that finds a choice that costs less. For a
-// small store, the result is the best of all.
-pub fn improve(
-  columns: [Column],
-  row_count: Size,
-  is_moved: [Bool],
-  chip: Chip? = none,
-) -> List<Bool> {
-  proved require are_countable(columns, row_count), is_moved.size == columns.size
-  claim never panics
-  claim result.size == columns.size
-
-  found = if columns.size <= max_exact_columns and row_count <= max_exact_rows {
-    best_of_all(columns, row_count, chip)
-  } else {
-    climb_from_neighbors(columns, row_count, chip)
-  }
-
-  var rng = random.new(0)
-  var tally = Tally.new(columns, row_count, edit rng)
-  tally.toggle_all(is_moved)
-  if found.cost < tally.split().cost(chip) { found.is_moved } else { is_moved }
-}
-
 // The chips that both tables take, which count first, and then their bits.
-type Cost = (Size, Size)
+pub type Cost = (Size, Size)
 
-type Choice { is_moved: List<Bool>, cost: Cost }
+// Whether to move each column, and what that costs for the chip, if any, that the search was given.
+// It may save nothing.
+pub data Choice { is_moved: List<Bool>, cost: Cost }
 
 // All that a choice's cost depends on. `word_count` is that of the second table.
 type Split { row_count: Size, row_width: Size, moved_width: Size, word_count: Size }

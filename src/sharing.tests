@@ -1,7 +1,13 @@
 import ./costs { cost_for, least_cost, shapes_for }
 
 // The first `linked` columns are drawn together, from a few words. The rest are noise.
-fn sample(seed: Int, row_count: Size, word_count: Size, linked: Size, noisy: Size) -> List<Column> {
+pub fn sample(
+  seed: Int,
+  row_count: Size,
+  word_count: Size,
+  linked: Size,
+  noisy: Size,
+) -> List<Column> {
   var rng = random.new(seed)
   picks = List.filled_by(row_count, _ => rng.below(word_count))
   List.filled_by(linked + noisy, index => {
@@ -17,19 +23,21 @@ fn sample(seed: Int, row_count: Size, word_count: Size, linked: Size, noisy: Siz
 
 test "finds the best of all choices for a few columns" {
   columns = sample(each(0..10), 40, each(3, 8, 20), 4, 3)
-  expect cost_for(columns, choose_columns(columns, 5, 40)) == least_cost(columns)
+  expect cost_for(columns, best_climb(columns, 5, 40, none).is_moved) == least_cost(columns)
 }
 
 test "picks the columns that repeat together out of many that don't" {
   columns = sample(each(0..5), 500, 60, 20, 12)
   planted = List.filled_by(32, index => index < 20)
-  expect cost_for(columns, choose_columns(columns, 30, 500)) <= cost_for(columns, planted)
+  expect cost_for(columns, best_climb(columns, 30, 500, none).is_moved)
+    <= cost_for(columns, planted)
 }
 
 test "finds the fewest chips, and then bits, for a few columns" {
   columns = sample(each(0..4), 40, each(3, 8, 20), 4, 3)
   chip = each(Chip { word_count: 8, word_width: 4 }, Chip { word_count: 64, word_width: 8 })
-  expect cost_for(columns, choose_columns(columns, 5, 40, chip), chip) == least_cost(columns, chip)
+  found = branch_and_bound(columns, 40, chip, best_climb(columns, 5, 40, chip))
+  expect cost_for(columns, found.is_moved, chip) == least_cost(columns, chip)
 }
 
 test "finds the fewest chips where every climb misses them" {
@@ -38,8 +46,10 @@ test "finds the fewest chips where every climb misses them" {
     (sample(162, 127, 22, 11, 0), Chip { word_count: 16, word_width: 16 }),
   )
 
-  is_moved = choose_columns(columns, columns.size - 2, columns[0].values.size, chip)
-  expect cost_for(columns, is_moved, chip) == least_cost(columns, chip)
+  row_count = columns[0].values.size
+  climbed = best_climb(columns, columns.size - 2, row_count, chip)
+  found = branch_and_bound(columns, row_count, chip, climbed)
+  expect cost_for(columns, found.is_moved, chip) == least_cost(columns, chip)
 }
 
 test "with no help from a climb, no choice that's skipped is better" (seed: u32) {
@@ -63,11 +73,4 @@ test "the words are counted right for any choice, up to the largest store that's
     is_moved = List.filled_by(columns.size, index => (choice >> index) & 1 == 1)
     expect counts[choice] == shapes_for(columns, is_moved)[1].word_count
   }
-}
-
-test "a second look keeps any choice that's as good as its own" {
-  // The last column takes no bits, so it costs the same in either table.
-  columns = sample(0, 40, 3, 4, 1) + [Column.of(List.filled(40, 0))]
-  is_moved = [true, true, true, true, false, each(false, true)].list()
-  expect improve(columns, 40, is_moved) == is_moved
 }

@@ -5,7 +5,12 @@ const branching_effort = 1 << 27  // The rows and columns that it may look at, i
 
 // Goes through the choices that may beat the best so far, until there are no more or its effort is
 // spent. Returns `best` unless it finds one that costs less.
-fn branch_and_bound(columns: [Column], row_count: Size, chip: Chip, take best: Choice) -> Choice {
+pub fn branch_and_bound(
+  columns: [Column],
+  row_count: Size,
+  chip: Chip,
+  take best: Choice,
+) -> Choice {
   proved require are_countable(columns, row_count), best.is_moved.size == columns.size
   claim never panics
   claim result.is_moved.size == columns.size

@@ -3,6 +3,29 @@ part of sharing
 
 const climb_count = 48
 
+// Returns the best choice that several climbs found, or the earliest of those that tie. The first
+// starts with every column moved, the second with just the first `field_count`, and the rest at
+// random.
+pub fn best_climb(columns: [Column], field_count: Size, row_count: Size, chip: Chip?) -> Choice {
+  proved require are_countable(columns, row_count)
+  claim never panics
+  claim result.is_moved.size == columns.size
+
+  choices = parallel.filled_by(climb_count, seed => {
+    var rng = random.new(seed)
+    chance = rng.float()
+    start = List.filled_by(columns.size, index => match seed {
+      0 => true
+      1 => index < field_count
+      else => rng.chance(chance)
+    })
+
+    climb(columns, row_count, chip, start, edit rng)
+  })
+
+  choices.min_by(choice => choice.cost) else panic("there's at least one climb")
+}
+
 // Moves one column at a time, either way, for as long as that helps. A column also comes back if
 // that makes no difference, since otherwise a climb would be stuck wherever all the words differ.
 fn climb(

@@ -4,11 +4,11 @@
 part of sharing
 
 const max_exact_fields = 16
-const max_exact_columns = column_count(max_exact_fields)
-const max_exact_rows = 1000
+pub const max_exact_columns = column_count(max_exact_fields)
+pub const max_exact_rows = 1000
 
 // Of choices that tie, returns the lowest, so no column is moved for nothing.
-fn best_of_all(columns: [Column], row_count: Size, chip: Chip?) -> Choice {
+pub fn best_of_all(columns: [Column], row_count: Size, chip: Chip?) -> Choice {
   proved require are_countable(columns, row_count), columns.size <= max_exact_columns
   claim never panics
   claim result.is_moved.size == columns.size

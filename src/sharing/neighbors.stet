@@ -8,7 +8,7 @@ const neighbor_effort = 1 << 27  // The values that it may compare, in about a t
 
 // Moves the columns in the order of how often neighbors agree in them, and climbs from the best
 // choice along the way.
-fn climb_from_neighbors(columns: [Column], row_count: Size, chip: Chip?) -> Choice {
+pub fn climb_from_neighbors(columns: [Column], row_count: Size, chip: Chip?) -> Choice {
   proved require are_countable(columns, row_count)
   claim never panics
   claim result.is_moved.size == columns.size
