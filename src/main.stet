@@ -8,12 +8,12 @@ import printf
 import system
 import ./chips { Chip }
 import ./images
-import ./machine
+import ./machine { Machine }
 import ./packing
-import ./program
+import ./program { Program }
 import ./report
 import ./source { Mistake }
-import ./store
+import ./store { Store }
 import ./trial
 
 const max_chip_count = 1000
@@ -49,6 +49,14 @@ fn print(text: Str) {
   }
 }
 
+// Packs for the chip if there is one, and refuses a store that needs too many.
+fn pack(loaded: Machine, chip: Chip?) -> Store {
+  kind = chip else return packing.pack(loaded.microcode)
+  packed = packing.pack_for(loaded.microcode, kind)
+  check_chip_count(packed.chip_count(kind), kind)
+  packed
+}
+
 fn check_chip_count(count: Size, chip: Chip) {
   if count > max_chip_count {
     needed = "the packed store needs {count.with_commas()} chips of {chip}"
@@ -56,8 +64,44 @@ fn check_chip_count(count: Size, chip: Chip) {
   }
 }
 
-fn write_images(folder: Path, name: Str, packed: store.Store, chip: Chip) {
-  count = images.write(folder, packed, chip) catch e {
+// Returns true if every program passed.
+fn test_programs(loaded: Machine, packed: Store, programs: [Program], options: Options) -> Bool {
+  require programs.size == options.programs.size
+  proved require packed.stands_for(loaded.microcode)
+  claim if succeeds { trial.run.calls.size == programs.size }
+  claim if succeeds {
+    result == every trial.run(_) returned outcome { outcome.verdict() == :passed }
+  }
+
+  var passed_count = 0
+  for index, assembled in programs {
+    outcome = trial.run(loaded, packed, assembled, options.max_cycles)
+    if outcome.verdict() is :passed { passed_count += 1 }
+    print("\n{outcome.report(printf.replace_control_chars(options.programs[index].text()))}")
+  }
+
+  if not programs.is_empty() {
+    print("\n{passed_count} of {programs.size.with_noun("program", "programs")} passed.\n")
+  }
+
+  passed_count == programs.size
+}
+
+// The folder that the images should go to, and the chip that they're for.
+type ImageRequest { folder: cli.File, chip: Chip }
+
+fn Options.image_request(self) -> ImageRequest? {
+  ImageRequest { folder: try @images, chip: try @chip }
+}
+
+fn ImageRequest.check_folder(self) {
+  images.check_folder(@folder.path()) catch e {
+    fail Failure.bad_input("--images needs a new or empty folder: {e.unquoted()}")
+  }
+}
+
+fn ImageRequest.write(self, packed: Store) {
+  count = images.write(@folder.path(), packed, @chip) catch e {
     fail Failure.write_failed(match e {
       io.Error(cause) => "no images were written: {cause.unquoted()}"
       images.LeftBehind(left) => "the images are incomplete: {left.cause.unquoted()}, "
@@ -65,7 +109,8 @@ fn write_images(folder: Path, name: Str, packed: store.Store, chip: Chip) {
     })
   }
 
-  print("\nWrote {count.with_noun("image", "images")} to {printf.replace_control_chars(name)}.\n")
+  name = printf.replace_control_chars(@folder.text())
+  print("\nWrote {count.with_noun("image", "images")} to {name}.\n")
 }
 
 // Returns true if every program passed.
@@ -90,43 +135,16 @@ fn run(options: Options) -> Bool {
 
   loaded = load(options.machine, machine.parse)
   programs = options.programs.map(file => load(file, text => program.assemble(text, loaded)))
+  image_request = options.image_request()
+  if image_request is some(request) { request.check_folder() }
 
-  if options.images is some(folder) {
-    images.check_folder(folder.path()) catch e {
-      fail Failure.bad_input("--images needs a new or empty folder: {e.unquoted()}")
-    }
-  }
-
-  packed = match options.chip {
-    some(chip) => packing.pack_for(loaded.microcode, chip)
-    none => packing.pack(loaded.microcode)
-  }
-
-  if options.chip is some(chip) { check_chip_count(packed.chip_count(chip), chip) }
-
-  layout = report.layout(loaded, packed, options.chip)
-  print("{layout}\n{report.sizes(loaded, packed, options.chip)}")
-  if options.chip is some(chip) { print("\n{report.chip_list(packed, chip)}") }
+  packed = pack(loaded, options.chip)
+  print(report.summary(loaded, packed, options.chip))
   if options.tables { print("\n{report.contents(packed)}") }
 
-  var passed_count = 0
-  for index, assembled in programs {
-    outcome = trial.run(loaded, packed, assembled, options.max_cycles)
-    if outcome.verdict() is :passed { passed_count += 1 }
-    print("\n{outcome.report(printf.replace_control_chars(options.programs[index].text()))}")
-  }
-
-  if not programs.is_empty() {
-    print("\n{passed_count} of {programs.size.with_noun("program", "programs")} passed.\n")
-  }
-
-  all_passed = passed_count == programs.size
-  if options.images is some(folder) and options.chip is some(chip) {
-    if all_passed {
-      write_images(folder.path(), folder.text(), packed, chip)
-    } else {
-      print("\nNo images were written.\n")
-    }
+  all_passed = test_programs(loaded, packed, programs, options)
+  if image_request is some(request) {
+    if all_passed { request.write(packed) } else { print("\nNo images were written.\n") }
   }
 
   all_passed
@@ -138,7 +156,8 @@ fn report_error(exit_code: u8, message: Str) -> u8 {
 
 // Returns the exit code.
 fn run_command_line() -> u8 {
-  // The library would take help that can't be written for a crash.
+  // We print the help ourselves, so that losing it exits with 3, like any other output. If `cli`
+  // printed it and that failed, the exit code would be that of a crash.
   options = cli.read<Options>("micropack", prints_help: false) catch e {
     if e.reason is not :help { return cli.report(e) }
     print(e.help.map(line => "{line.unquoted()}\n").join(""))

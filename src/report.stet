@@ -10,6 +10,12 @@ import ./placing { Level }
 import ./rom { Rom, Slot }
 import ./store { Store, Table }
 
+// Gives the layout and the sizes, and for a chip, the list of those to buy.
+pub fn summary(machine: Machine, packed: Store, chip: Chip?) -> Text {
+  text = "{layout(machine, packed, chip)}\n{sizes(machine, packed, chip)}"
+  if chip is some(kind) { "{text}\n{chip_list(packed, kind)}" } else { text }
+}
+
 // Says what each bit of each table means.
 pub fn layout(machine: Machine, packed: Store, chip: Chip? = none) -> Text {
   var text = heading("First table", packed.first) + column_lines(machine, packed, :first)
