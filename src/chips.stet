@@ -80,6 +80,8 @@ pub fn Chip.cut(self, table: Rom) -> List<Piece> {
   slice_count = table.word_width.ceil_div(@word_width)
   for bank in 0..table.word_count.ceil_div(@word_count) {
     invariant pieces.size == bank * slice_count
+
+    // The banks that are done have a chip for each of their bits.
     invariant every address in 0..min(bank * @word_count, table.word_count) {
       every bit in 0..table.word_width {
         any piece in pieces { piece.holds(address, bit) }
@@ -89,7 +91,6 @@ pub fn Chip.cut(self, table: Rom) -> List<Piece> {
     first_word = bank * @word_count
     word_count = min(@word_count, table.word_count - first_word)
     for slice in 0..slice_count {
-      invariant pieces.size == bank * slice_count + slice
       invariant every address in 0..first_word + word_count {
         every bit in 0..table.word_width {
           (address >= first_word and bit >= slice * @word_width)

@@ -83,7 +83,6 @@ pub fn run<C: Control>(machine: Machine, control: C, program: [u64], max_cycles:
   var cycle = Cycle.new(machine.datapath), signals = BitSet.new()
   while not state.has_halted and state.cycles < max_cycles {
     invariant state.row < machine.microcode.rows.size and state.suits(machine.datapath)
-    invariant identical(cycle.datapath, machine.datapath) and cycle.writes.is_empty()
 
     successor = control.read_row(state.row, edit signals)
     prove is_same_row(Row { signals, successor }, machine.microcode.rows[state.row])

@@ -105,7 +105,7 @@ fn Packer.new(wide: Microcode) -> Packer {
   claim wide.size_with(total_digits(result.fields)) <= wide.size_with(wide.signal_count)
 
   fields = grouping.group_signals(wide)
-  proof grouping_is_no_wider(fields, wide)
+  proof grouping_is_no_wider(fields, wide)  // This is why the store is never larger.
   columns = columns_of(wide, fields)
   Packer { wide, fields, columns }
 }

@@ -163,6 +163,8 @@ pub fn Rom.put(edit self, address: Size, slot: Slot, value: Size) {
     // Words don't overlap, so the other slot has none of the bits that were written.
     prove if other < address { (other + 1) * @word_width <= address * @word_width }
     prove if other > address { (address + 1) * @word_width <= other * @word_width }
+
+    // So its number is made of the same bits as before.
     spec start = other * @word_width + place.offset
     if @has_room_for(place) and (other != address or place.is_apart_from(slot)) {
       low_bits.same_bits_give_same_number(@bytes, start, old @bytes, start, place.width)

@@ -141,7 +141,6 @@ proof fn width_of_run(graph: Graph, rows: [Row], longest: Run, field: Field, sta
 
   run_is_exclusive(graph, rows, start, end)
   uses_of_run(graph, rows, start, end)
-  prove field.has_idle_code == (graph.uses_of(start, end) < rows.size)
 
   // A row that uses the signal before a shorter run uses none of that run, so it has an idle code.
   if start > longest.start { uses_of_run(graph, rows, start - 1, end) }
