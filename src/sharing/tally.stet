@@ -74,7 +74,7 @@ fn count_distinct(hashes: [u64], edit seen: [u64]) -> Size {
     // There's always an empty place, and each probe gets nearer to it.
     spec empty = seen.find_where(place => place == 0) else 0
     var at = first_place(hash, seen.size)
-    while seen[at] != 0 and seen[at] != hash {
+    while seen[at] != hash and seen[at] != 0 {
       invariant at < seen.size
       decreases if at <= empty { empty - at } else { empty + seen.size - at }
 
