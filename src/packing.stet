@@ -1,4 +1,5 @@
 // Packs microcode: groups its signals into fields, and chooses what goes in the second table.
+// `Packer.candidates` says which searches run for that, in what order, and which wins a tie.
 import ./chips { Chip }
 import ./columns { Column, are_columns_of, are_countable, columns_of }
 import ./fields {
@@ -110,8 +111,10 @@ fn Packer.new(wide: Microcode) -> Packer {
   Packer { wide, fields, columns }
 }
 
-// Runs the searches for a second table, and returns a store for what each found. Of two that cost
-// the same, the earlier one wins. So a change to this order would rewire machines for nothing.
+// Runs the searches for a second table, and returns stores for what they found.
+//
+// One level wins every tie. After that, the earlier store in the list wins, and for bits, the
+// climbs win over the last search. A change to this order would rewire machines for nothing.
 fn Packer.candidates(self, chip: Chip?) -> List<Store> {
   claim never panics
   claim every candidate in result { @is_packed_in(candidate) }
