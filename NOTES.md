@@ -25,7 +25,6 @@ None.
 ## Other rules
 
 ### Packing
-- The machine's file describes the processor. None is built in.
 - The searches make a fixed effort, so the same file and the same chip always give the same layout,
   though the order of the `signal` lines can change its size.
 - The best cut into runs is used only if it's narrower than the fields that the search found. That
@@ -35,21 +34,20 @@ None.
 - Of second tables that tie, the first that's found is used. With `--chip`, that may differ from the
   one without it, though both take the same chips and bits.
 - The signals that aren't pinned get the fields that they would if the pinned ones didn't exist.
-- A signal that's never on is listed, even if it's pinned. Unless it's pinned, it takes no bits, and
-  nor does one that's always on.
-- Step code 0 is next, 1 is goto and 2 is dispatch, even in a machine that lacks one of those.
-- A successor's step and target can move to the second table, as a field can.
+- Unless it's pinned, a signal that's never on takes no bits, and nor does one that's always on.
+- Step code 0 is next, 1 is goto and 2 is dispatch, even in a machine that lacks one of those and
+  might do with fewer bits.
 
 ### Sizes
-- A field's decoder isn't a table, and takes no bits or chips. The dispatch table is one, has a word
-  for every value of the opcode, and is counted in every version.
+- A field's decoder isn't a table, and takes no bits or chips. The dispatch table has a word for
+  every value of the opcode.
 - A size in bits counts the words that are used, and isn't rounded up to a chip's.
 - The wide version stores its successors and its dispatch table just as one packed level does.
 
 ### Files and programs
 - A file is UTF-8, and its lines end with LF or CR LF. Any other break inside a line is refused,
   even in a comment, where it could hide the next line.
-- Every file is read before anything is printed, so a mistake in one program stops them all.
+- A mistake in one program's file stops all of the programs from running.
 - A label alone on a line isn't a row. A row with no signals needs its arrow, as in `-> next`.
 - A machine is refused if a row sets the same register, bus, memory or printer twice, or if its last
   row could go on to a row below it.

@@ -1,15 +1,41 @@
 # micropack
 
-Shrinks a processor's wide microcode. It encodes signals that are never on together as short fields,
-and moves repeated combinations to a second table if that saves bits. It prints the layout and the
-bits saved, and then runs test programs from both the wide and the packed control store. It can
-also keep the fields that are already wired, pack for the chips that you can buy, and write an image
-for each.
+micropack shrinks a processor's microcode, so that it fits in fewer memory chips. It's for people
+who build a processor of their own.
+
+Microcode is a table with a row for each step of each instruction. In its *wide* form, a row has a
+bit for every signal, and a *successor* that says which row comes next. micropack encodes signals
+that are never on together as short *fields*, and moves combinations that repeat to a second table
+if that saves bits. It prints the layout and the bits saved, and then runs your test programs from
+both the wide and the packed version. It can also keep the fields that you've already wired, pack
+for the chips that you can buy, and write an image for each chip.
+
+## Packing a machine
+
+You describe your processor and its microcode in a machine's file, since none is built in. From the
+top of this project, these commands build micropack, pack an 8-bit processor and run one program:
 
     stet build -o tmp/micropack
     tmp/micropack examples/campus8.machine examples/fibonacci.program
 
-After the layout, which says what each bit of each table means, that prints:
+The second command prints this:
+
+    First table: 137 words of 10 bits
+      bits 0-3  field    0=(none) 1=pc_out 2=sp_out 3=a_out 4=b_out 5=x_out 6=t_out 7=mem_out 8=add 9=adc 10=sub 11=and 12=or 13=xor 14=shl 15=shr
+      bit 4     field    0=(none) 1=carry_in
+      bits 5-9  pointer  a word of the second table
+
+    Second table: 30 words of 22 bits
+      bit 0       field   0=(none) 1=alu_out
+      bits 1-4    field   0=(none) 1=pc_in 2=mar_in 3=ir_in 4=a_in 5=b_in 6=x_in 7=t_in 8=mem_in 9=show 10=stop
+      bits 5-7    field   0=(none) 1=mar_index 2=left_a 3=left_b 4=left_x 5=pc_inc 6=sp_inc 7=sp_dec
+      bits 8-9    field   0=(none) 1=right_b 2=right_t 3=right_one
+      bit 10      field   0=(none) 1=zero_in
+      bits 11-13  step    0=next 1=goto 2=dispatch 3=if(zero) 4=if(carry)
+      bits 14-21  target  the row that goto and if lead to
+
+    Dispatch table: 64 words of 8 bits
+      the first row for each value of ir
 
     Version     Words x width                 Bits
     wide        137 x 49 + 64 x 8            7,225
@@ -23,14 +49,37 @@ After the layout, which says what each bit of each table means, that prints:
 
     1 of 1 program passed.
 
-Give it any number of programs, or none. `--tables` also lists every word to be programmed, in
+### Reading the layout
+
+The first table has a word for each row of the microcode, in order from row 0. Each line below a
+table's heading gives some bits of its words, where bit 0 is the lowest, and says what they hold.
+
+- A `field` holds the code of the one signal that's on. Here, a 3 in bits 0-3 of the first table
+  turns on `a_out`, and a 0 turns on none of that line's signals. Each field needs a decoder.
+- The `pointer` is the address of a word in the second table, which holds the rest of the row. Here
+  the 137 rows share 30 such words. If no second table was found that saves bits, the layout says
+  so, and the whole row is in the first.
+- The `step` says which row comes next. `next` is the row below, and `goto` is the row whose number
+  is in `target`. `if(zero)` goes to the target if `zero` isn't 0, and otherwise to the row below.
+  `dispatch` looks up the opcode, which here is `ir`, in the dispatch table.
+
+A line that begins with `no bits` always holds 0, and needs no wires. If some signals are in no row,
+a line that begins with `Never on:` lists them.
+
+The sizes compare the wide version, the fields in one level, and any version with two levels. Each
+is the sum of its tables, including the dispatch table. The last one is the store that the layout
+describes, and the saving is measured from the wide one.
+
+### Options and exit codes
+
+You can give any number of programs, or none. `--tables` also lists every word to be programmed, in
 binary with bit 0 on the right. `--max-cycles N` changes how long a program may run, from 10 million
 cycles. Each number that a program prints takes 16 bytes of memory until that program ends.
 
 The command exits with 1 if a program fails, 2 for a bad file or option, 3 if output was lost or an
 image can't be written, and 141 if the pipe that it prints to is closed. That goes for `--help` too.
 
-## How small the store gets
+## How small the store gets, and how long that takes
 
 Take the signals that are used and not pinned, in their declared order, and cut them anywhere into
 runs, so that no row uses two of a run. Their fields never take more bits than the best such cut. So
@@ -42,9 +91,18 @@ larger machine, the search also looks for signals that repeat together among man
 
 Otherwise the searches may miss. Narrower fields may exist, and in a larger machine, so may a better
 second table, even where none was used. The fields are chosen without regard to the second level, so
-other fields might also give a smaller store.
+other fields might also give a smaller store. With `--chip`, a further search goes through the
+choices that could be better. It stops after about a second's work, which can be too little for
+dozens of fields or thousands of rows.
+
+The example is packed at once. Packing 65,536 rows of 960 signals takes about a second if the rows
+repeat and the signals fall into clear fields, and about a minute if they're random. Time and memory
+can grow with the square of the number of signals. `--chip` searches a second time, so it can take
+about twice as long, and a second more.
 
 ## Chips and their images
+
+This command packs the example for chips of 64 words of 8 bits, and writes an image for each:
 
     tmp/micropack examples/campus8.machine examples/fibonacci.program --chip 64x8 --images tmp/roms
 
@@ -83,6 +141,9 @@ wouldn't allow that either. A run that's killed may leave only some, so trust a 
 seen the last line, which here is `Wrote 8 images to tmp/roms.`
 
 ## A machine's file
+
+A machine's file declares the processor's parts and signals, and then lists the rows of its
+microcode. This one counts:
 
     memory 16 4                # 16 words of 4 bits. The size is a power of two, up to 2^24
     register pc 4              # a width is from 1 to 64 bits
@@ -141,6 +202,9 @@ moves any.
 
 ## A program's file
 
+A program's file lists the words to load into the machine's memory. This one is for the machine
+above:
+
     expect 1 2 3 4    # what it should print, if you want that checked
     count count
     done: end
@@ -155,82 +219,63 @@ An instruction's name assembles to its bare opcode. If the opcode is only part o
 A program with no word and no `expect` line would test nothing, so it's a mistake in its file.
 Comments and the labels that begin lines aren't words.
 
-## What's proved, checked and tested
+## What's proved
 
-The proofs trust Stet's libraries, and assume that memory doesn't run out. They cover the steps of
-the work, such as packing for a chip or running a program. It's only tested that the command uses
-the chip, the programs and the folder that you named, and prints or saves what each step gives it.
+The proofs trust Stet's libraries, and assume that memory doesn't run out. They are about the
+machine and the programs as they were read, and each covers one step of the work, such as packing.
 
-**Proved of packing,** for the rows and `field` lines as they were read.
-- Packing always ends, and never crashes, unless the wide version would take petabytes.
-- Every row, read back from the packed bits, has exactly its original signals and successor. Every
-  opcode has its original first row.
-- No row uses two signals of the same field. Each signal that's used or pinned has just one code, in
-  one field. A field has a code for "none" only if it's pinned or some row needs it.
-- The fields that aren't pinned never take more bits than any cut of their signals into runs.
-- A pinned field has just its own signals, and no other field has any of them. In every row, its
-  bits hold the pinned code of the signal that's on, or 0 if none is.
-- The packed size is the sum of the first, second and dispatch tables, and no row depends on a bit
-  outside them.
-- The wide size is the dispatch table plus, in each row, a bit for each signal and enough bits for
-  the largest step code and the largest target. The packed store is never larger. Both versions keep
-  step codes for next, goto and dispatch, so a machine that lacks one might do with fewer bits.
-- A second level is used only if the store is then smaller than with one level of the same fields.
+**Packing loses nothing.** It always ends, and never crashes unless the wide version would take
+petabytes. Every row, read back from the packed bits, has exactly its original signals and
+successor, and every opcode has its original first row. No row uses two signals of one field, and
+each signal that's used or pinned has just one code. Each run also checks the rows and the fields,
+though it's proved that those checks pass.
 
-**Proved of packing for a chip.**
-- This too ends without a crash, and keeps every row, every opcode's first row and every pinned
-  code. The fields are the same as without `--chip`, and the store never has more bits than the wide
-  version.
-- It never takes more chips than the wide version, one level or the layout without `--chip`. A
-  second level is used only if it takes both fewer chips and fewer bits than one.
-- Every bit of every table is on one of the chips that are counted, and no chip is given more words
-  or bits than it has. No more than 1,000 chips are ever listed.
-- An image has the chip's size. Each of its words has the bits of the table that the chip is given,
-  and every other bit is 1. Putting those bytes in the right file is only tested.
-- No image is written until there have been as many test runs as programs, and all have passed. Only
-  writing the images changes any file.
+**The sizes are right.** The packed size is the sum of the three tables, and no row depends on a bit
+outside them. It's never more than the wide size, which counts the dispatch table and, in each row,
+a bit for each signal and enough bits for the largest step code and target. A second level is used
+only if it's smaller than one level of the same fields. A field has a code for "none" only if it's
+pinned or some row needs one, and the fields that aren't pinned never take more bits than any cut of
+their signals into runs.
 
-**Proved of reading and running.**
-- No text in a machine's or a program's file can crash the code that reads it.
-- In a machine that's accepted, every successor and every opcode leads to a row, no signal is pinned
-  twice, and no row uses two signals of a pinned field.
-- Its conditions are just the registers, buses and wires that some row tests, and take their step
-  codes in the order that those were read.
-- A program that's accepted has a word or an `expect` line, fits in the memory, and runs on either
-  version without a crash. Both versions give the same signals and successor for a row. Each
-  operator gives the right 64-bit result.
-- A program passes exactly when both versions halt in the same state, with any output that it
-  expects. If no error stops the command, it succeeds exactly when all of its test runs pass.
-- The machine and the programs are loaded before any of the layout is printed.
-- All standard output, even the help, goes through one function. That the command then exits with 3
-  if it's lost is only tested.
+**Wired codes stay the same.** A pinned field has just its own signals, and no other field has any
+of them. In every row, it holds the pinned code of the signal that's on, or 0 if none is. The
+conditions are just the parts that some row tests, and take their codes in the order they were read.
 
-**Also checked on every run,** though it's proved that these checks pass: each packed row is
-expanded and compared with its original, and each field is compared with every row.
+**Packing for a chip is as safe.** It too ends without a crash, keeps every row, opcode and pinned
+code, and never takes more bits than the wide version. Its fields are the same as without `--chip`.
+It never takes more chips than the wide version, one level or the layout without `--chip`, and it
+uses a second level only if that saves both chips and bits. Every bit of every table is on a chip
+that's counted, no chip is given more than it can hold, and at most 1,000 are listed. An image has
+its chip's size, and holds that chip's bits of the table, with every other bit 1.
 
-**Only tested.**
-- That a file is read as what it says, and that a bad one is refused. Random machines and programs
-  are written out in varied spellings, and compared with what's read.
-- What the emulator does in a cycle, and so that both versions end in the same state. On thousands
-  of random machines, it's compared with a plain model that shares no code with it or the reader.
-- The printed text and the exit codes. For random machines, a test rebuilds every row from the
-  printout alone, and works out each size and the saving from the machine that was written.
-- The list of chips, with its names, order and sums, and the files. For random machines, a test
-  rebuilds every row from just the printout and the files.
-- That a pinned field is read as its line gives it, is printed with those codes, and comes first in
-  its table. About half of the random machines in those tests have pinned fields.
-- That the conditions are printed with their codes, in the order of their lines in the file.
-- That a folder with files in it is refused, and so that none of them is overwritten.
-- That a run leaves all of its images or none. Tests fill the disk, fail each change to it in turn,
-  and have several runs write to one folder at once.
-- That with up to 16 fields and 1,000 rows, the bits or the chips are the fewest for those fields.
-  Random stores of up to 11 fields are compared with every choice of what to move, and one of the
-  largest size with its known best.
-- How small any other store gets. In the tests, 24 signals that hold one of 128 patterns are always
-  found among 64 random ones, in 512 rows. With `--chip`, the search goes through every choice that
-  could be better, but its effort is fixed at about a second's work, which can be too little for
-  dozens of fields or thousands of rows.
-- How long it takes. The example is packed at once. 65,536 rows of 960 signals take from about a
-  second, if the rows repeat and the signals fall into clear fields, to about a minute if they're
-  random. Time and memory can grow with the square of the number of signals. `--chip` searches a
-  second time, and can take about twice as long, and a second more.
+**No file can crash the reader or the emulator.** In a machine that's accepted, every successor and
+opcode leads to a row, no signal is pinned twice, and no row uses two signals of a pinned field. A
+program that's accepted has a word or an `expect` line, and fits in the memory. Both versions give
+the emulator the same signals and successor for a row, and each operator gives the right result.
+
+**A program passes exactly when** both versions halt in the same state, with any output that it
+expects. If no error stops the command, it succeeds exactly when all of its test runs pass. No image
+is written until there have been as many runs as programs and all have passed, and nothing else
+changes a file. The files are loaded before any of the layout is printed, and all standard output
+goes through the one function that reports its loss.
+
+## What's only tested
+
+It's only tested that a file is read as what it says, and that a bad one is refused. The tests write
+random machines and programs in varied spellings, and compare them with what's read. What the
+emulator does in a cycle is compared with a plain model on thousands of random machines, so it's
+also only tested that both versions end in the same state.
+
+All that the command prints or saves is only tested, and so are its exit codes, and that it uses the
+chip, the programs and the folder that you named. For random machines, the tests rebuild every row
+from just the printout, or from the printout and the images. They also check the sizes, the list of
+chips, and the codes and order of the pinned fields and the conditions.
+
+It's only tested that a folder with files in it is refused, and that a run leaves all of its images
+or none. The tests fill the disk, fail each change to it in turn, and have several runs write to one
+folder at once.
+
+How small the second table makes the store is only tested, and so is the time that packing takes.
+Random stores of up to 11 fields are compared with every choice of what to move, and one of 16
+fields and 1,000 rows is compared with its known best. In larger machines of 512 rows, the tests
+expect 24 signals that hold one of 128 patterns to be found among 64 random ones.
